@@ -1,0 +1,60 @@
+// These tests run the real main on a fake terminal. Time is simulated, so waiting takes no time.
+import sockets { FakeSignals }
+import system { FakeDisk, FakeEnv, FakeLog, FakeStdin, FakeStdout }
+import unix { FakeTerminal }
+
+const sample = embed "../sample/"
+
+fn disk_with_sample() -> FakeDisk {
+  var disk = FakeDisk.new()
+  for (name, bytes) in sample { disk.files["map/{name}"] = copy bytes }
+  disk
+}
+
+with Env = FakeEnv { vars: Map(), arguments: ["map"] },
+  Fs, Disk, FileInfo, FileControl = disk_with_sample(),
+  Log = FakeLog.new(),
+  Signals = FakeSignals.new(),
+  Stdin = FakeStdin { input: [], stays_open: true },
+  Stdout, Console = FakeStdout.new(),
+  Terminal = FakeTerminal.new()
+
+test "q quits, and the terminal is put back" {
+  // If the q were lost, the program would rightly keep running.
+  run_as_written()
+  Stdin.after(2s, "q")
+  expect main() == 0 and Terminal.mode is :normal
+  expect Stdout.out.contains("97 corners")
+}
+
+test "Ctrl-C isn't a success" {
+  run_as_written()
+  Stdin.after(1s, "\x03")
+  expect main() == 130
+}
+
+test "the terminal is put back after SIGTERM" {
+  run_as_written()  // If the signal were lost, the program would rightly keep running.
+  Signals.after(1s, :term)
+  _ = main()
+  expect Terminal.mode is :normal and Signals.exit_signal == :term
+}
+
+test "it says so if there's no terminal" {
+  Terminal.attached = false
+  expect main() == 1 and Log.lines.any(line => line.contains("can't use the terminal"))
+}
+
+test "a mistake in the map is reported with its sheet and line" {
+  run_as_written()
+  Fs.files["map/streets.csv"] = copy "from,to,kind\nA1,Z9,street\n".bytes
+  expect main() == 1
+  expect Log.lines == ["reach: streets.csv: line 2: there's no corner \"Z9\""]
+}
+
+test "a missing sheet is reported" {
+  run_as_written()
+  _ = Fs.files.swap_remove("map/corners.csv")
+  expect main() == 1
+  expect Log.lines == ["reach: map/corners.csv: no such file or folder"]
+}

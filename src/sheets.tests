@@ -1,0 +1,54 @@
+const two_corners = "id,x,y,elevation\na,0,0,100\nb,30,40,102.5\n"
+
+fn with_streets(text: Str) -> Town {
+  var town = read_corners(two_corners)
+  add_streets(edit town, text)
+  town
+}
+
+fn problem(read: fn() fails Invalid) -> Text {
+  read() catch e { return e.message }
+  "no problem"
+}
+
+fn corner_problem(rows: Str) -> Text {
+  problem(() => { _ = read_corners("id,x,y,elevation\n{rows}") })
+}
+
+fn street_problem(rows: Str) -> Text {
+  problem(() => { _ = with_streets("from,to,kind,length\n{rows}") })
+}
+
+test "a street is straight unless it has a length" {
+  town = with_streets("from,to,kind,name,length\na,b,street,Pirul,\nb,a,stairs,,80\n")
+  expect town.ways == [
+    Way { from: 0, to: 1, kind: :street, length: 50_00, rise: 2_50 },
+    Way { from: 1, to: 0, kind: :stairs, length: 80_00, rise: -2_50 },
+  ]
+  expect town.street_names == [["Pirul"], ["Pirul"]]
+}
+
+test "a spreadsheet's byte-order mark, spaces, blank rows and other columns are fine" {
+  expect with_streets("\u{feff}kind,to,from,surface\r\nstreet, a ,b,dirt\r\n,,,\r\n").ways.size == 1
+}
+
+test "corners that make no sense are refused" {
+  expect corner_problem("") == "there are no corners"
+  expect corner_problem("a,0,0,0\na,9,9,0") == "line 3: corner a is listed twice"
+  expect corner_problem(each("a b,0,0,0", ",0,0,0")) == "line 2: a corner's id has to be one word"
+  expect corner_problem("a,1e300,0,0") == "line 2: x is beyond 100,000,000 metres"
+  expect corner_problem("a,0,0,-10001") == "line 2: elevation is beyond 10,000 metres"
+  expect corner_problem(each("a,0,0,high", "a,0,0,NaN", "a,0,0,")).contains("elevation")
+  expect corner_problem("a,-99.21,19.35,2300\nb,-99.25,19.36,2350").contains("look like degrees")
+}
+
+test "streets that make no sense are refused" {
+  expect street_problem("a,z,street,") == "line 2: there's no corner \"z\""
+  expect street_problem("a,a,street,") == "line 2: both ends are at corner a"
+  expect street_problem("a,b,street,0.05") == "line 2: 0.05 metres is too short to get from a to b"
+  expect street_problem("a,b,street,49") == "no problem"
+}
+
+test "a kind that's misspelled or missing isn't taken for a street" {
+  expect street_problem(each("a,b,stair,", "a,b,,")).contains("kind")
+}

@@ -1,0 +1,18 @@
+// A map's folder on disk.
+import io
+import ./sheets
+import ./town { Town }
+
+pub data Failure { message: Text }
+
+// Passes a sheet's text to `parse`, and adds the sheet's name to whatever that finds wrong.
+fn read_sheet<T: Owned>(folder: Path, name: Str, parse: fn(Str) -> T fails sheets.Invalid) -> T {
+  text = io.read_text("{folder}/{name}") catch e { fail Failure { message: "{e.unquoted()}" } }
+  parse(text) catch e { fail Failure { message: "{name}: {e.message}" } }
+}
+
+pub fn load_town(folder: Path) -> Town {
+  var town = read_sheet(folder, "corners.csv", text => sheets.read_corners(text))
+  read_sheet(folder, "streets.csv", text => sheets.add_streets(edit town, text))
+  town
+}
