@@ -1,4 +1,4 @@
-// The connections that people can walk along.
+// The connections that people can walk along, and how long each takes in each direction.
 
 // Lengths are in centimetres. The ranges are wider than any map of the Earth needs.
 pub type Coordinate = Int where -10_000_000_000 <= it <= 10_000_000_000
@@ -10,7 +10,25 @@ pub type Rise = Int where -2_000_000 <= it <= 2_000_000
 pub data Point { x: Coordinate, y: Coordinate }
 pub data Corner { id: Text, at: Point, elevation: Elevation }
 
-pub type Kind = street | stairs | footbridge
+// People walk at 4.5 km/h on the flat, and at half of that on stairs.
+pub table Kind | ms_per_cm: Int {
+  street       | 8
+  stairs       | 16
+  footbridge   | 8
+}
+
+// Naismith's rule for a climb, and Langmuir's for the part of a descent that's steeper than 1
+// in 10.
+const ms_per_cm_climbed = 60
+const ms_per_cm_dropped = 20
+
+// The two views of the map.
+pub table Mode | title: Str {
+  with_stairs  | "With stairs"
+  step_free    | "Step-free"
+}
+
+fn Mode.allows(self, kind: Kind) -> Bool { self is :with_stairs or kind is not :stairs }
 
 // A drawn connection between two corners, which can be walked in both directions. `length` is
 // measured on the flat, and `rise` is how much higher `to` is than `from`.
@@ -23,4 +41,48 @@ pub fn Way.straight(corners: [Corner], from: Size, to: Size, kind: Kind) -> Way 
     else panic("coordinates are bounded")
   rise = corners[to].elevation - corners[from].elevation
   Way { from, to, kind, length: max(distance, 1), rise }
+}
+
+pub type Ms = Int where it >= 1
+
+// One direction of a way.
+pub data Link { from: Size, to: Size, kind: Kind, ms: Ms }
+
+fn walking_ms(kind: Kind, length: Length, rise: Rise) -> Ms {
+  // No slope makes a walk quicker than it is on the flat.
+  claim result >= 8 * length
+
+  climb = max(rise, 0)
+  steep_drop = max(-rise - length / 10, 0)
+  length * kind.ms_per_cm + climb * ms_per_cm_climbed + steep_drop * ms_per_cm_dropped
+}
+
+pub fn Way.forth(self) -> Link {
+  Link { from: @from, to: @to, kind: @kind, ms: walking_ms(@kind, @length, @rise) }
+}
+
+pub fn Way.back(self) -> Link {
+  Link { from: @to, to: @from, kind: @kind, ms: walking_ms(@kind, @length, -@rise) }
+}
+
+// The link is a direction of one of these ways, and isn't stairs in the step-free view.
+pub spec fn is_walkable(link: Link, ways: [Way], mode: Mode) -> Bool {
+  any way in ways {
+    (link == way.forth() or link == way.back()) and not (mode is :step_free and way.kind is :stairs)
+  }
+}
+
+// The links are exactly those that can be walked in this view.
+pub spec fn are_links_of(links: [Link], ways: [Way], mode: Mode) -> Bool {
+  (every link in links { is_walkable(link, ways, mode) }) and every way in ways {
+    (mode is :step_free and way.kind is :stairs)
+      or (links.has(way.forth()) and links.has(way.back()))
+  }
+}
+
+pub fn links_of(ways: [Way], mode: Mode) -> List<Link> {
+  claim are_links_of(result, ways, mode)
+
+  allowed = ways.filter(way => mode.allows(way.kind))
+  allowed.map(way => way.forth()) + allowed.map(way => way.back())
 }
