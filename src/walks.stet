@@ -2,6 +2,8 @@
 //
 // This is Dijkstra's search. It isn't lib/graph's, because it has to settle ties between stops in a
 // fixed way, and to add a stop without starting again.
+part walk_rules
+
 import ./ways { Link }
 
 // `arriving[corner]` has the numbers of the links that end at that corner.
@@ -38,7 +40,7 @@ fn is_as_good(walk: Walk?, ms: Int, stop: Size) -> Bool {
   walk is some(known) and (known.ms < ms or (known.ms == ms and known.stop <= stop))
 }
 
-spec fn is_no_worse(walk: Walk?, ms: Int, stop: Int) -> Bool {
+pub spec fn is_no_worse(walk: Walk?, ms: Int, stop: Int) -> Bool {
   walk is some(known) and (known.ms < ms or (known.ms == ms and known.stop <= stop))
 }
 
@@ -173,8 +175,18 @@ pub fn Walks.with_stops(self, added: [Size]) -> Walks {
 
 // The links of a corner's walk, in order. It's empty at a stop, and where there's no walk.
 pub fn Walks.path(self, start: Size) -> List<Link> {
+  require start < @from.size
+  claim if @from[start] is some(walk) {
+    is_path(@network.links, result, start, @stops[walk.stop]) and total_ms(result) == walk.ms
+  }
+
   var path = List<Link>(), corner = start
   while @from[corner]?.first_link is some(number) {
+    invariant corner < @from.size and is_path(@network.links, path, start, corner)
+    invariant if @from[start] is some(walk) {
+      @from[corner] is some(rest) and rest.stop == walk.stop and total_ms(path) + rest.ms == walk.ms
+    }
+
     path.push(@network.links[number])
     corner = @network.links[number].to
   }
