@@ -1,15 +1,19 @@
 // Reads the CSV sheets that describe a town. Every number and every reference is checked here.
 import csv
-import ./town { Town }
+import ./town { Stop, Town, homes_of_block }
 import ./ways { Corner, Kind, Point, Way }
 
 const max_coordinate_metres = 100_000_000
 const max_elevation_metres = 10_000
+const max_block_residents = 1_000_000_000
 
 pub data Invalid { message: Text }
 
 data CornerRow is csv.Csv { id: Text, x: F64, y: F64, elevation: F64 }
 data WayRow is csv.Csv { from: Text, to: Text, kind: Kind, name: Text?, length: F64? }
+data BlockRow is csv.Csv { id: Text, residents: Int, corners: Text }
+data RouteRow is csv.Csv { corner: Text }
+data StopRow is csv.Csv { name: Text?, corner: Text }
 
 fn invalid(message: Str) -> Invalid { Invalid { message } }
 
@@ -17,6 +21,13 @@ fn invalid(message: Str) -> Invalid { Invalid { message } }
 fn each_row<T: csv.Csv + Owned>(text: Str, handle: fn(T) fails Invalid) fails Invalid {
   options = csv.RecordOptions { allow_missing: ["name", "length"], trim_cells: true }
   var reader = csv.named_reader(text, ',') catch e { fail invalid("{e}") }
+  reader.rename_columns(name => name.trim().lower_ascii()) catch e { fail invalid("{e}") }
+  for column in csv.column_names<T>() {
+    if not reader.names.has(column) and not options.allow_missing.has(column) {
+      fail invalid("line 1: no column is named {column}")
+    }
+  }
+
   while (reader.next() catch e { fail invalid("{e}") }) {
     if reader.row.all(cell => cell.is_blank()) { continue }
     row = reader.decode<T>(options) catch e { fail invalid("{e}") }
@@ -95,4 +106,47 @@ pub fn add_streets(edit town: Town, text: Str) {
       for end in [way.from, way.to] { town.street_names[end].push_unique(name) }
     }
   })
+}
+
+pub fn add_blocks(edit town: Town, text: Str) {
+  var seen = Set<Text>()
+  each_row<BlockRow>(text, row => {
+    if seen.has(row.id) { fail invalid("block {row.id} is listed twice") }
+    seen.add(row.id)
+    if not 0 <= row.residents <= max_block_residents {
+      fail invalid("block {row.id} can't have {row.residents} residents")
+    }
+
+    // A polygon's outline repeats its first corner, which mustn't get two shares for that.
+    corners = Set.of(row.corners.words().map(id => corner_number(town, id))).keys()
+    if corners.is_empty() { fail invalid("block {row.id} has no corners") }
+    town.homes.append(homes_of_block(row.id, row.residents, corners))
+  })
+}
+
+pub fn add_route(edit town: Town, text: Str) {
+  each_row<RouteRow>(text, row => town.route.push(corner_number(town, row.corner)))
+  if town.route.is_empty() { fail invalid("the route has no corners") }
+}
+
+fn stop_of(town: Town, row: StopRow) -> Stop {
+  Stop { name: row.name else row.corner, corner: corner_number(town, row.corner) }
+}
+
+// A stop that's off the route belongs to another bus line.
+pub fn read_stops(town: Town, text: Str) -> List<Stop> {
+  var stops = List<Stop>()
+  each_row<StopRow>(text, row => stops.push(stop_of(town, row)))
+  stops
+}
+
+pub fn read_candidates(town: Town, text: Str) -> List<Stop> {
+  var candidates = List<Stop>()
+  each_row<StopRow>(text, row => {
+    candidate = stop_of(town, row)
+    if not town.route.has(candidate.corner) { fail invalid("{row.corner} isn't on the route") }
+    candidates.push(candidate)
+  })
+
+  candidates
 }

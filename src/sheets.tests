@@ -52,3 +52,40 @@ test "streets that make no sense are refused" {
 test "a kind that's misspelled or missing isn't taken for a street" {
   expect street_problem(each("a,b,stair,", "a,b,,")).contains("kind")
 }
+
+fn homes(rows: Str) -> List<(Int, Int)> {
+  var town = read_corners(two_corners)
+  add_blocks(edit town, "id,residents,corners\n{rows}")
+  town.homes.map(home => (Int(home.corner), Int(home.residents)))
+}
+
+fn block_problem(rows: Str) -> Text {
+  problem(() => { _ = homes(rows) })
+}
+
+test "a block's residents are shared among its corners" {
+  expect homes(each("m,7,b a", "m,7,b a b")) == [(1, 4), (0, 3)]
+}
+
+test "a block that would lose residents or count them twice is refused" {
+  expect block_problem("m,7,a\nm,7,b") == "line 3: block m is listed twice"
+  expect block_problem("m,7,") == "line 2: block m has no corners"
+  expect block_problem("m,7,a z") == "line 2: there's no corner \"z\""
+  expect block_problem("m,-6,a") == "line 2: block m can't have -6 residents"
+  expect block_problem("m,*,a").contains("residents")
+}
+
+test "a candidate has to be on the route, but one of today's stops needn't be" {
+  var town = read_corners(two_corners)
+  expect add_route(edit town, "corner\n") fails Invalid { message: "the route has no corners" }
+  add_route(edit town, "corner\na")
+  expect read_stops(town, "name,corner\nMercado,b") == [Stop { name: "Mercado", corner: 1 }]
+  expect read_candidates(town, "corner\na") == [Stop { name: "a", corner: 0 }]
+  expect read_candidates(town, "corner\nb") fails Invalid {
+    message: "line 2: b isn't on the route",
+  }
+}
+
+test "a sheet with no heading doesn't silently lose its only row" {
+  expect read_stops(read_corners(two_corners), each("Mercado,b\n", "")) fails Invalid { .. }
+}
