@@ -178,6 +178,8 @@ pub fn Walks.path(self, start: Size) -> List<Link> {
   require start < @from.size
   claim if @from[start] is some(walk) {
     is_path(@network.links, result, start, @stops[walk.stop]) and total_ms(result) == walk.ms
+  } else {
+    result.is_empty()
   }
 
   var path = List<Link>(), corner = start
@@ -185,6 +187,8 @@ pub fn Walks.path(self, start: Size) -> List<Link> {
     invariant corner < @from.size and is_path(@network.links, path, start, corner)
     invariant if @from[start] is some(walk) {
       @from[corner] is some(rest) and rest.stop == walk.stop and total_ms(path) + rest.ms == walk.ms
+    } else {
+      path.is_empty()
     }
 
     path.push(@network.links[number])

@@ -58,10 +58,14 @@ fn walking_ms(kind: Kind, length: Length, rise: Rise) -> Ms {
 }
 
 pub fn Way.forth(self) -> Link {
+  claim (result.from, result.to, result.kind) == (@from, @to, @kind)
+
   Link { from: @from, to: @to, kind: @kind, ms: walking_ms(@kind, @length, @rise) }
 }
 
 pub fn Way.back(self) -> Link {
+  claim (result.to, result.from, result.kind) == (@from, @to, @kind)
+
   Link { from: @to, to: @from, kind: @kind, ms: walking_ms(@kind, @length, -@rise) }
 }
 

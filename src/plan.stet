@@ -1,0 +1,70 @@
+// A proposal's stops and crossings, and the walks that they give.
+import ./town { Stop, Town }
+import ./walks { Walks, is_no_longer }
+import ./ways { Mode, Way, are_links_of, is_walkable, links_of }
+
+// `stops` has every stop, and not just the new ones.
+pub data Plan { stops: List<Stop>, crossings: List<Way> = [] }
+
+pub fn Plan.today(town: Town) -> Plan { Plan { stops: town.stops } }
+
+pub fn Plan.with_stop(self, stop: Stop) -> Plan {
+  claim result.includes(self)
+
+  Plan { ..self, stops: @stops + [stop] }
+}
+
+pub fn Plan.with_crossing(self, crossing: Way) -> Plan {
+  claim result.includes(self)
+
+  Plan { ..self, crossings: @crossings + [crossing] }
+}
+
+pub fn Plan.walks(self, town: Town, mode: Mode) -> Walks {
+  claim result.from.size == town.corners.size
+  claim result.stops == @stops.map(stop => stop.corner)
+  claim are_links_of(result.network.links, town.ways + @crossings, mode)
+
+  links = links_of(town.ways + @crossings, mode)
+  Walks.new(town.corners.size, links, @stops.map(stop => stop.corner))
+}
+
+// `walks` panics on a corner that the town lacks, which the sheets refuse. So the lemmas from here
+// on are about the calls that return.
+
+pub proof fn walks_follow_what_is_drawn(town: Town, plan: Plan, mode: Mode, corner: Size) {
+  require corner < town.corners.size
+  claim if plan.walks(town, mode) returns found and found.path(corner) returns path {
+    every step in path { is_walkable(step, town.ways + plan.crossings, mode) }
+  }
+}
+
+pub proof fn step_free_walks_have_no_stairs(town: Town, plan: Plan, corner: Size) {
+  require corner < town.corners.size
+  claim if plan.walks(town, :step_free) returns found and found.path(corner) returns path {
+    every step in path { step.kind is not :stairs }
+  }
+}
+
+// The plan keeps all of the other's stops and crossings.
+spec fn Plan.includes(self, other: Plan) -> Bool {
+  (every stop in other.stops { @stops.has(stop) })
+    and every crossing in other.crossings { @crossings.has(crossing) }
+}
+
+pub proof fn adding_never_lengthens(
+  town: Town,
+  plan: Plan,
+  larger: Plan,
+  mode: Mode,
+  corner: Size,
+) {
+  require corner < town.corners.size, larger.includes(plan)
+  claim if plan.walks(town, mode) returns before and larger.walks(town, mode) returns after {
+    is_no_longer(after.from[corner], before.from[corner])
+  }
+
+  if plan.walks(town, mode) returns before and larger.walks(town, mode) returns after {
+    walks.more_never_lengthens(before, after, corner)
+  }
+}
