@@ -1,12 +1,23 @@
 // What the screen shows, and what each key does.
 import extra/term_ui as ui
 import ./app { App }
+import ./sidebar
 
 pub fn show(edit app: App) {
-  ui.panel("Walking reach", height: :fill, () => {
-    ui.label("{app.town.corners.size} corners, {app.town.ways.size} streets and stairs")
+  ui.row(height: :fill, () => {
+    ui.spacer()
+    sidebar.show(app)
   })
 
+  view_keys(edit app)
   if ui.is_pressed(:char('q'), help: "quit") { ui.quit() }
   ui.key_help()
+}
+
+fn is_typed(key: Char) -> Bool { ui.is_pressed(:char(key)) }
+
+fn view_keys(edit app: App) {
+  if is_typed('f') { app.toggle_step_free() }
+  if is_typed('[') { app.change_limit(-1) }
+  if is_typed(']') { app.change_limit(1) }
 }

@@ -1,0 +1,24 @@
+// The colors and symbols that the map and the side panel share. They're middle tones, which can be
+// read on a dark terminal or a light one.
+import extra/tui { Color }
+import ./reach { Change }
+
+pub const green: Color = :numbered(35)
+pub const red: Color = :numbered(203)
+pub const blue: Color = :numbered(33)
+pub const gray: Color = :numbered(244)
+
+pub table change_color(change: Change) -> Color {
+  :gains     => green
+  :loses     => red
+  :stays_in  => blue
+  :stays_out => gray
+}
+
+// These say the same as the colors, for those who can't see them.
+pub table change_symbol(change: Change) -> Char {
+  :gains     => '▲'
+  :loses     => '▼'
+  :stays_in  => '●'
+  :stays_out => '○'
+}
