@@ -1,0 +1,20 @@
+fn drawn(lines: [(Int, Int, Int, Int, Pen)]) -> Text {
+  var sketch = Sketch.new(3, 1), frame = Frame.new((3, 1))
+  for (x, y, to_x, to_y, pen) in lines { sketch.line(Dot { x, y }, Dot { x: to_x, y: to_y }, pen) }
+  sketch.paint(edit frame)
+  frame.text().trim_end()
+}
+
+test "a line is the same from either end" {
+  expect drawn([(0, 0, 3, 3, :dots(:red))]) == "⠑⢄"
+  expect drawn([(3, 3, 0, 0, :dots(:red))]) == "⠑⢄"
+}
+
+test "a very long line is cut at the edges" {
+  far = 1_000_000_000_000
+  expect drawn([(-far, 0, far, 0, :dots(:red)), (0, -far, 0, far, :dots(:red))]) == "⡏⠉⠉"
+}
+
+test "a symbol hides dots, even ones that are drawn later" {
+  expect drawn([(2, 0, 2, 0, :symbol('x', :red)), (0, 0, 5, 0, :dots(:red))]) == "⠉x⠉"
+}
