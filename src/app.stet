@@ -1,4 +1,5 @@
 // The state of the interface, and what the planner can do to it. It knows nothing about the screen.
+import ./camera { Bounds }
 import ./plan { Plan }
 import ./reach { Minutes }
 import ./survey { Survey }
@@ -8,11 +9,15 @@ import ./ways { Mode }
 const usual_limit: Minutes = 5
 
 // This is copied for every key, so whatever is large is Frozen.
-pub type App { pub readonly town: Frozen<Town>, pub readonly survey: Frozen<Survey> }
+pub type App {
+  pub readonly town: Frozen<Town>,
+  pub readonly bounds: Bounds,
+  pub readonly survey: Frozen<Survey>,
+}
 
 pub fn App.new(take town: Town) -> App {
   survey = Survey.new(town, Plan.today(town), :with_stairs, usual_limit)
-  App { survey: Frozen.of(survey), town: Frozen.of(town) }
+  App { bounds: Bounds.around(town.corners), survey: Frozen.of(survey), town: Frozen.of(town) }
 }
 
 fn App.measure(edit self, plan: Plan, mode: Mode, limit: Minutes) {

@@ -1,12 +1,17 @@
 // The colors and symbols that the map and the side panel share. They're middle tones, which can be
 // read on a dark terminal or a light one.
-import extra/tui { Color }
+import extra/tui { Color, Style }
 import ./reach { Change }
 
 pub const green: Color = :numbered(35)
 pub const red: Color = :numbered(203)
 pub const blue: Color = :numbered(33)
 pub const gray: Color = :numbered(244)
+pub const amber: Color = :numbered(214)
+pub const ravine: Color = :numbered(94)
+pub const route: Color = :numbered(237)
+
+pub const stop_style = Style { color: amber, bold: true, reverse: true }
 
 pub table change_color(change: Change) -> Color {
   :gains     => green

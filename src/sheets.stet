@@ -13,6 +13,7 @@ data CornerRow is csv.Csv { id: Text, x: F64, y: F64, elevation: F64 }
 data WayRow is csv.Csv { from: Text, to: Text, kind: Kind, name: Text?, length: F64? }
 data BlockRow is csv.Csv { id: Text, residents: Int, corners: Text }
 data RouteRow is csv.Csv { corner: Text }
+data RavineRow is csv.Csv { name: Text?, x: F64, y: F64 }
 data StopRow is csv.Csv { name: Text?, corner: Text }
 
 fn invalid(message: Str) -> Invalid { Invalid { message } }
@@ -149,4 +150,10 @@ pub fn read_candidates(town: Town, text: Str) -> List<Stop> {
   })
 
   candidates
+}
+
+pub fn add_ravines(edit town: Town, text: Str) {
+  each_row<RavineRow>(text, row => {
+    town.ravines.get_or_insert(row.name else "", []).push(point(row.x, row.y))
+  })
 }

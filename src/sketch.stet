@@ -14,10 +14,10 @@ pub fn Dot.halfway_to(self, other: Dot) -> Dot {
   Dot { x: (@x + other.x) / 2, y: (@y + other.y) / 2 }
 }
 
-// A symbol hides its cell's dots, and a shade lies behind both.
-pub type Pen = dots(Color) | symbol(Char, Color) | shade(Color)
+// A symbol hides its cell's dots, and dots hide a backdrop. A shade lies behind them all.
+pub type Pen = dots(Color) | symbol(Char, Color) | backdrop(Char, Color) | shade(Color)
 
-data Cell { dots: u8 = 0, symbol: Char? = none, style: Style = Style {} }
+data Cell { dots: u8 = 0, symbol: Char? = none, backdrop: Char = ' ', style: Style = Style {} }
 
 pub type Sketch { columns: Size, rows: Size, cells: List<Cell> }
 
@@ -35,20 +35,40 @@ pub fn Sketch.plot(edit self, dot: Dot, pen: Pen) {
       if cell.symbol is none { cell.style.color = color }
     }
     :symbol(symbol, color) => (cell.symbol, cell.style.color) = (symbol, color)
+    :backdrop(symbol, color) => (cell.backdrop, cell.style.color) = (symbol, color)
     :shade(color) => cell.style.background = color
   }
 }
 
-// Steps along the line's longer axis, but only across the grid, however far the line goes on.
+// Pens that fill a cell move a cell at a time, or their lines would be two cells thick.
 pub fn Sketch.line(edit self, from: Dot, to: Dot, pen: Pen) {
-  (across, down) = (to.x - from.x, to.y - from.y)
+  if pen is :dots(_) {
+    follow(
+      (from.x, from.y),
+      (to.x, to.y),
+      (2 * @columns, 4 * @rows),
+      (x, y) => @plot(Dot { x, y }, pen),
+    )
+  } else {
+    follow(
+      from.cell(),
+      to.cell(),
+      (@columns, @rows),
+      (x, y) => @plot(Dot { x: 2 * x, y: 4 * y }, pen),
+    )
+  }
+}
+
+// Steps along a line's longer axis, but only from 0 to `size`, however far the line goes on.
+fn follow(from: (Int, Int), to: (Int, Int), size: (Int, Int), visit: fn(Int, Int)) {
+  (across, down) = (to.0 - from.0, to.1 - from.1)
   if across.abs() >= down.abs() {
-    for x in max(min(from.x, to.x), 0)..=min(max(from.x, to.x), 2 * @columns) {
-      @plot(Dot { x, y: from.y + fraction_of(down, x - from.x, across) }, pen)
+    for x in max(min(from.0, to.0), 0)..=min(max(from.0, to.0), size.0) {
+      visit(x, from.1 + fraction_of(down, x - from.0, across))
     }
   } else {
-    for y in max(min(from.y, to.y), 0)..=min(max(from.y, to.y), 4 * @rows) {
-      @plot(Dot { x: from.x + fraction_of(across, y - from.y, down), y }, pen)
+    for y in max(min(from.1, to.1), 0)..=min(max(from.1, to.1), size.1) {
+      visit(from.0 + fraction_of(across, y - from.1, down), y)
     }
   }
 }
@@ -61,7 +81,7 @@ fn fraction_of(amount: Int, part: Int, whole: Int) -> Int {
 pub fn Sketch.paint(self, edit frame: Frame) {
   for at, cell in @cells {
     braille = Char.of(blank_braille + cell.dots) else panic("all 256 patterns are characters")
-    symbol = cell.symbol else if cell.dots == 0 { ' ' } else { braille }
+    symbol = cell.symbol else if cell.dots == 0 { cell.backdrop } else { braille }
     frame.put(at % @columns, at / @columns, "{symbol}", cell.style)
   }
 }

@@ -18,3 +18,7 @@ test "a very long line is cut at the edges" {
 test "a symbol hides dots, even ones that are drawn later" {
   expect drawn([(2, 0, 2, 0, :symbol('x', :red)), (0, 0, 5, 0, :dots(:red))]) == "⠉x⠉"
 }
+
+test "a backdrop shows only where nothing crosses it" {
+  expect drawn([(0, 0, 5, 0, :backdrop('~', :red)), (2, 0, 3, 0, :dots(:red))]) == "~⠉~"
+}

@@ -26,5 +26,9 @@ pub fn load_town(folder: Path) -> Town {
       read_sheet(folder, "candidates.csv", text => sheets.read_candidates(town, text))
   }
 
+  if has_sheet(folder, "ravines.csv") {
+    read_sheet(folder, "ravines.csv", text => sheets.add_ravines(edit town, text))
+  }
+
   town
 }

@@ -1,5 +1,5 @@
 // The map as it is today. It doesn't change once it's loaded.
-import ./ways { Corner, Way }
+import ./ways { Corner, Point, Way }
 
 // The share of a block's residents who set out from one of its corners.
 pub data Home { block: Text, corner: Size, residents: Size }
@@ -18,6 +18,8 @@ pub data Town {
   route: List<Size> = [],
   stops: List<Stop> = [],
   candidates: List<Stop> = [],
+  // These are only for the picture. A ravine stops a walk because no way crosses it.
+  ravines: Map<Text, List<Point>> = Map(),
 }
 
 // Shares a block's residents evenly among its corners. Any left over go to the first ones.

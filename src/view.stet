@@ -1,11 +1,12 @@
 // What the screen shows, and what each key does.
 import extra/term_ui as ui
 import ./app { App }
+import ./map_view
 import ./sidebar
 
 pub fn show(edit app: App) {
   ui.row(height: :fill, () => {
-    ui.spacer()
+    ui.canvas((edit frame) => map_view.draw(edit frame, app))
     sidebar.show(app)
   })
 

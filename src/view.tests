@@ -35,3 +35,14 @@ test "the limit changes by a minute, and stops at one" {
   expect screen_after("]".repeat(12)).contains("Today 147 100%")
   expect screen_after("[".repeat(9)).contains(each(", 1 min", "Today 100"))
 }
+
+test "the map shows who's within reach, and crosses out stairs in the step-free view" {
+  expect screen_after("").contains(each("●", "○", "≡"))
+  expect screen_after("f").contains("×") and not screen_after("f").contains("≡")
+}
+
+test "a screen of any size can be drawn" (columns: u8, rows: u8) {
+  var desk = Desk.new()
+  desk.session.resize((Int(columns), Int(rows) / 4))
+  desk.press("")
+}

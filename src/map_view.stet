@@ -1,0 +1,82 @@
+// Draws the map. What's drawn later covers what was drawn before, so what matters most comes last.
+import extra/tui { Color, Frame, Style }
+import ./app { App }
+import ./camera { Camera }
+import ./palette
+import ./reach { Change }
+import ./sketch { Dot, Pen, Sketch }
+import ./ways { Kind, Way }
+
+type Scene { app: read App, camera: Camera }
+
+pub fn draw(edit frame: Frame, app: App) {
+  focus = app.town.corners[0].at
+  scene = Scene { app, camera: Camera.new(app.bounds, frame.columns, frame.rows, 0, focus) }
+  var sketch = Sketch.new(frame.columns, frame.rows)
+  scene.draw_route(edit sketch)
+  scene.draw_ravines(edit sketch)
+  for way in app.town.ways { scene.draw_way(edit sketch, way) }
+  scene.draw_homes(edit sketch)
+  sketch.paint(edit frame)
+  scene.draw_stops(edit frame)
+}
+
+fn Scene.dot(self, corner: Size) -> Dot { @camera.dot(@app.town.corners[corner].at) }
+
+fn Scene.color(self, corner: Size) -> Color { palette.change_color(@app.survey.change_at(corner)) }
+
+fn Scene.draw_route(self, edit sketch: Sketch) {
+  route = @app.town.route[..]
+  for at in 1..route.size {
+    sketch.line(@dot(route[at - 1]), @dot(route[at]), :shade(palette.route))
+  }
+}
+
+fn Scene.draw_ravines(self, edit sketch: Sketch) {
+  for _, points in @app.town.ravines {
+    for at in 1..points.size {
+      sketch.line(
+        @camera.dot(points[at - 1]),
+        @camera.dot(points[at]),
+        :backdrop('░', palette.ravine),
+      )
+    }
+  }
+}
+
+fn Scene.pen(self, kind: Kind, color: Color) -> Pen {
+  match kind {
+    :street => :dots(color)
+    :footbridge => :symbol('#', color)
+    :stairs if @app.survey.mode is :step_free => :symbol('×', palette.gray)
+    :stairs => :symbol('≡', color)
+  }
+}
+
+// Each half takes the color of its own end.
+fn Scene.draw_way(self, edit sketch: Sketch, way: Way) {
+  middle = @dot(way.from).halfway_to(@dot(way.to))
+  for end in [way.from, way.to] { sketch.line(@dot(end), middle, @pen(way.kind, @color(end))) }
+}
+
+// Where many homes share a cell, a loss is never hidden by the others.
+fn Scene.draw_homes(self, edit sketch: Sketch) {
+  for change in [Change.stays_out, :stays_in, :gains, :loses] {
+    for home in @app.town.homes {
+      if home.residents > 0 and @app.survey.change_at(home.corner) == change {
+        sketch.plot(@dot(home.corner), :symbol(palette.change_symbol(change), @color(home.corner)))
+      }
+    }
+  }
+}
+
+fn Scene.label(self, edit frame: Frame, corner: Size, text: Str, style: Style) {
+  (column, row) = @dot(corner).cell()
+  frame.put(column, row, text, style)
+}
+
+fn Scene.draw_stops(self, edit frame: Frame) {
+  for number, stop in @app.survey.plan.stops {
+    @label(edit frame, stop.corner, "{number + 1}", palette.stop_style)
+  }
+}
