@@ -1,5 +1,6 @@
 // The state of the interface, and what the planner can do to it. It knows nothing about the screen.
-import ./camera { Bounds }
+import ./camera { Bounds, Zoom }
+import ./cursor { Heading }
 import ./plan { Plan }
 import ./reach { Minutes }
 import ./survey { Survey }
@@ -8,16 +9,30 @@ import ./ways { Mode }
 
 const usual_limit: Minutes = 5
 
+pub type Dialog = | search
+
 // This is copied for every key, so whatever is large is Frozen.
 pub type App {
   pub readonly town: Frozen<Town>,
   pub readonly bounds: Bounds,
   pub readonly survey: Frozen<Survey>,
+  pub readonly cursor: Size,
+  pub readonly zoom: Zoom = 0,
+  pub dialog: Dialog? = none,
+  // What has been typed into the dialog.
+  pub typed: Text = "",
+  // What the last key did, or why it did nothing.
+  pub notice: Text = "",
 }
 
 pub fn App.new(take town: Town) -> App {
   survey = Survey.new(town, Plan.today(town), :with_stairs, usual_limit)
-  App { bounds: Bounds.around(town.corners), survey: Frozen.of(survey), town: Frozen.of(town) }
+  App {
+    bounds: Bounds.around(town.corners),
+    survey: Frozen.of(survey),
+    cursor: town.stops.first()?.corner else 0,
+    town: Frozen.of(town),
+  }
 }
 
 fn App.measure(edit self, plan: Plan, mode: Mode, limit: Minutes) {
@@ -33,3 +48,21 @@ pub fn App.change_limit(edit self, minutes: Int) {
   limit = Minutes.of(@survey.limit + minutes) else return
   @measure(copy @survey.plan, @survey.mode, limit)
 }
+
+pub fn App.change_zoom(edit self, levels: Int) { @zoom = Zoom.of(@zoom + levels) else return }
+
+pub fn App.move_cursor(edit self, heading: Heading, corners: Size) {
+  for _ in 0..corners {
+    @cursor = cursor.neighbor(@town.corners, @cursor, heading) else return
+  }
+}
+
+pub fn App.ask(edit self, take dialog: Dialog) { (@dialog, @typed) = (dialog, "") }
+
+pub fn App.search(edit self) {
+  @dialog = none
+  @cursor = cursor.search(@town.value, @cursor, @typed.trim())
+    else return @say("No corner or street is called {@typed}.")
+}
+
+fn App.say(edit self, take notice: Text) { @notice = notice }

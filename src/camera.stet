@@ -45,6 +45,10 @@ pub fn Camera.dot(self, point: Point) -> Dot {
   Dot { x: @dots(F64(point.x) - @west), y: @dots(@north - F64(point.y)) }
 }
 
-pub fn Camera.dots(self, centimetres: F64) -> Int {
+fn Camera.dots(self, centimetres: F64) -> Int {
   (centimetres * @dots_per_cm).floor().to_int_clamped(-1 << 60, 1 << 60)
+}
+
+pub fn Camera.centimetres(self, dots: u8) -> Int {
+  (F64(dots) / @dots_per_cm).round().to_int() else panic("a dot is no larger than the map")
 }

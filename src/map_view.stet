@@ -6,19 +6,23 @@ import ./palette
 import ./reach { Change }
 import ./sketch { Dot, Pen, Sketch }
 import ./ways { Kind, Way }
+import ./wording
 
 type Scene { app: read App, camera: Camera }
 
 pub fn draw(edit frame: Frame, app: App) {
-  focus = app.town.corners[0].at
-  scene = Scene { app, camera: Camera.new(app.bounds, frame.columns, frame.rows, 0, focus) }
+  focus = app.town.corners[app.cursor].at
+  scene = Scene { app, camera: Camera.new(app.bounds, frame.columns, frame.rows, app.zoom, focus) }
   var sketch = Sketch.new(frame.columns, frame.rows)
   scene.draw_route(edit sketch)
   scene.draw_ravines(edit sketch)
   for way in app.town.ways { scene.draw_way(edit sketch, way) }
+  scene.draw_walk(edit sketch)
   scene.draw_homes(edit sketch)
   sketch.paint(edit frame)
+  scene.draw_scale(edit frame)
   scene.draw_stops(edit frame)
+  scene.draw_cursor(edit frame)
 }
 
 fn Scene.dot(self, corner: Size) -> Dot { @camera.dot(@app.town.corners[corner].at) }
@@ -59,6 +63,13 @@ fn Scene.draw_way(self, edit sketch: Sketch, way: Way) {
   for end in [way.from, way.to] { sketch.line(@dot(end), middle, @pen(way.kind, @color(end))) }
 }
 
+// The walk from the cursor to its stop.
+fn Scene.draw_walk(self, edit sketch: Sketch) {
+  for step in @app.survey.walks.path(@app.cursor) {
+    sketch.line(@dot(step.from), @dot(step.to), @pen(step.kind, palette.pink))
+  }
+}
+
 // Where many homes share a cell, a loss is never hidden by the others.
 fn Scene.draw_homes(self, edit sketch: Sketch) {
   for change in [Change.stays_out, :stays_in, :gains, :loses] {
@@ -79,4 +90,21 @@ fn Scene.draw_stops(self, edit frame: Frame) {
   for number, stop in @app.survey.plan.stops {
     @label(edit frame, stop.corner, "{number + 1}", palette.stop_style)
   }
+}
+
+fn Scene.draw_cursor(self, edit frame: Frame) {
+  (column, row) = @dot(@app.cursor).cell()
+  width = if @app.survey.plan.stop_at(@app.cursor) is some(number) {
+    "{number + 1}".size
+  } else {
+    1
+  }
+
+  frame.put(column - 1, row, "[", palette.cursor_style)
+  frame.put(column + width, row, "]", palette.cursor_style)
+}
+
+fn Scene.draw_scale(self, edit frame: Frame) {
+  length = wording.metres(@camera.centimetres(20))
+  frame.put(0, frame.rows - 1, "├─────────┤ {length} ", Style { color: palette.gray })
 }

@@ -8,10 +8,12 @@ pub const red: Color = :numbered(203)
 pub const blue: Color = :numbered(33)
 pub const gray: Color = :numbered(244)
 pub const amber: Color = :numbered(214)
+pub const pink: Color = :numbered(170)
 pub const ravine: Color = :numbered(94)
 pub const route: Color = :numbered(237)
 
 pub const stop_style = Style { color: amber, bold: true, reverse: true }
+pub const cursor_style = Style { color: pink, bold: true, reverse: true }
 
 pub table change_color(change: Change) -> Color {
   :gains     => green

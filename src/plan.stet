@@ -8,6 +8,10 @@ pub data Plan { stops: List<Stop>, crossings: List<Way> = [] }
 
 pub fn Plan.today(town: Town) -> Plan { Plan { stops: town.stops } }
 
+pub fn Plan.stop_at(self, corner: Size) -> Size? {
+  @stops.find_where(stop => stop.corner == corner)
+}
+
 pub fn Plan.with_stop(self, stop: Stop) -> Plan {
   claim result.includes(self)
 

@@ -5,12 +5,18 @@ import ./app { App }
 import ./palette { change_color, change_symbol }
 import ./reach { Change, Tally }
 import ./survey { Survey }
+import ./town { Stop }
+import ./walks { Walk }
 import ./wording
 
 const width = 28
 
 pub fn show(app: App) {
-  ui.column(width: :fixed(width), () => { totals(app.survey.value) })
+  ui.column(width: :fixed(width), () => {
+    totals(app.survey.value)
+    corner(app)
+    stops(app)
+  })
 }
 
 fn line(name: Str, value: Str, style: Style = Style {}) {
@@ -38,4 +44,41 @@ fn totals(survey: Survey) {
     change_line(:loses, "Lose", -survey.comparison.lose)
     line("No path to a stop", survey.tally.cut_off.with_commas())
   })
+}
+
+fn walk_line(when: Str, walk: Walk?, stops: [Stop]) {
+  found = walk else return ui.label("{when.pad_end(8)} no path")
+  ui.label("{when.pad_end(8)} {wording.walking_time(found).pad_start(5)} {stops[found.stop].name}")
+}
+
+fn corner(app: App) {
+  here = app.town.corners[app.cursor]
+  residents = app.town.homes.sum(home => if home.corner == app.cursor { home.residents } else { 0 })
+  change = app.survey.change_at(app.cursor)
+  ui.panel("{here.id}, at {wording.metres(here.elevation)}", () => {
+    ui.label(app.town.street_names[app.cursor].join(" / "))
+    line(residents.with_noun("person", "people"), change.title, Style {
+      color: change_color(change),
+    })
+
+    walk_line("Today", app.survey.walks_today.from[app.cursor], app.town.stops)
+    walk_line("Proposal", app.survey.walks.from[app.cursor], app.survey.plan.stops)
+  })
+}
+
+// The list scrolls to the stop that the cursor's corner walks to.
+fn stops(app: App) {
+  listed = app.survey.plan.stops[..]
+  current = app.survey.walks.from[app.cursor]?.stop
+  ui.panel("Stops", height: :fill, () => ui.with_size((_, rows) => {
+    first = max((current else 0) + 1 - rows, 0)
+    for number in first..min(first + rows, listed.size) {
+      style = Style { color: if current == number { palette.amber } else { :usual } }
+      line(
+        "{number + 1} {listed[number].name}",
+        app.survey.tally.at_stop[number].with_commas(),
+        style,
+      )
+    }
+  }))
 }

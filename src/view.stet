@@ -1,21 +1,49 @@
 // What the screen shows, and what each key does.
 import extra/term_ui as ui
+import extra/tui { Key, Style }
 import ./app { App }
+import ./cursor { Heading }
+import ./dialogs
 import ./map_view
+import ./palette
 import ./sidebar
 
+const arrows: [(Key, Heading); 4] = [(:up, :up), (:down, :down), (:left, :left), (:right, :right)]
+const corners_per_leap = 8
+
 pub fn show(edit app: App) {
+  // A notice lasts until the next key.
+  ui.intercept_keys(_ => {
+    app.notice.clear()
+    false
+  })
+
   ui.row(height: :fill, () => {
     ui.canvas((edit frame) => map_view.draw(edit frame, app))
     sidebar.show(app)
   })
 
+  ui.label(app.notice, Style { color: palette.amber, bold: true })
+  ui.key_help()
+
+  cursor_keys(edit app)
   view_keys(edit app)
   if ui.is_pressed(:char('q'), help: "quit") { ui.quit() }
-  ui.key_help()
+  dialogs.show(edit app)
 }
 
 fn is_typed(key: Char) -> Bool { ui.is_pressed(:char(key)) }
+
+fn cursor_keys(edit app: App) {
+  for (key, heading) in arrows {
+    if ui.is_pressed(key) { app.move_cursor(heading, 1) }
+    if ui.is_pressed(key, mods: :shift) { app.move_cursor(heading, corners_per_leap) }
+  }
+
+  if is_typed('/') { app.ask(:search) }
+  if is_typed('+') { app.change_zoom(1) }
+  if is_typed('-') { app.change_zoom(-1) }
+}
 
 fn view_keys(edit app: App) {
   if is_typed('f') { app.toggle_step_free() }

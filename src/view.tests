@@ -2,6 +2,11 @@
 import ./town { Town }
 import ./towns { ravine_town }
 
+const down = "\x1b[B"
+const right = "\x1b[C"
+const left = "\x1b[D"
+const escape = "\x1b"
+
 type Desk { app: App, session: ui.Session }
 
 fn Desk.new(take town: Town = ravine_town()) -> Desk {
@@ -45,4 +50,26 @@ test "a screen of any size can be drawn" (columns: u8, rows: u8) {
   var desk = Desk.new()
   desk.session.resize((Int(columns), Int(rows) / 4))
   desk.press("")
+}
+
+test "the side panel describes the cursor's corner" {
+  screen = screen_after(right)
+  expect screen.contains(each("Orilla", "40 people out of reach", "Today 16:40 Mercado", "[○]"))
+  expect screen_after("f{left}").contains(each("hilltop, at 20 m", "Proposal no path"))
+}
+
+test "a search moves the cursor, and its letters aren't taken as commands" {
+  expect screen_after("/east_foot\r") == screen_after("{right}{down}")
+  expect screen_after("/f{escape}") == screen_after("")
+}
+
+test "a notice lasts until the next key" {
+  expect screen_after("/Reforma\r").contains("No corner or street is called Reforma.")
+  expect not screen_after("/Reforma\r+").contains("Reforma")
+}
+
+test "zooming halves the scale, and keeps the cursor in sight" {
+  expect screen_after("").contains("┤ 146 m") and screen_after("+").contains("┤ 73 m")
+  expect screen_after("+".repeat(40)).contains("[1]")
+  expect screen_after("+--") == screen_after("")
 }
