@@ -1,4 +1,6 @@
 // The state of the interface, and what the planner can do to it. It knows nothing about the screen.
+part editing
+
 import ./camera { Bounds, Zoom }
 import ./cursor { Heading }
 import ./plan { Plan }
@@ -23,6 +25,9 @@ pub type App {
   pub typed: Text = "",
   // What the last key did, or why it did nothing.
   pub notice: Text = "",
+  earlier: List<Frozen<Plan>> = [],
+  // Where on the route the last slide ended, which matters if the bus passes that corner twice.
+  route_position: Int = 0,
 }
 
 pub fn App.new(take town: Town) -> App {

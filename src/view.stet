@@ -27,12 +27,13 @@ pub fn show(edit app: App) {
   ui.key_help()
 
   cursor_keys(edit app)
+  editing_keys(edit app)
   view_keys(edit app)
   if ui.is_pressed(:char('q'), help: "quit") { ui.quit() }
   dialogs.show(edit app)
 }
 
-fn is_typed(key: Char) -> Bool { ui.is_pressed(:char(key)) }
+fn is_typed(key: Char, help: Str = "") -> Bool { ui.is_pressed(:char(key), help: help) }
 
 fn cursor_keys(edit app: App) {
   for (key, heading) in arrows {
@@ -40,13 +41,24 @@ fn cursor_keys(edit app: App) {
     if ui.is_pressed(key, mods: :shift) { app.move_cursor(heading, corners_per_leap) }
   }
 
+  if ui.is_pressed(:tab) { app.visit_stop(1) }
+  if ui.is_pressed(:tab, mods: :shift) { app.visit_stop(-1) }
   if is_typed('/') { app.ask(:search) }
   if is_typed('+') { app.change_zoom(1) }
   if is_typed('-') { app.change_zoom(-1) }
 }
 
+fn editing_keys(edit app: App) {
+  if is_typed(',') { app.slide_stop(-1) }
+  if is_typed('.', "slide") { app.slide_stop(1) }
+  if is_typed('a', "add") { app.add_stop() }
+  if is_typed('x') { app.remove_stop() }
+  if is_typed('u') { app.undo() }
+  if is_typed('r') { app.reset() }
+}
+
 fn view_keys(edit app: App) {
-  if is_typed('f') { app.toggle_step_free() }
+  if is_typed('f', "step-free") { app.toggle_step_free() }
   if is_typed('[') { app.change_limit(-1) }
   if is_typed(']') { app.change_limit(1) }
 }

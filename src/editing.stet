@@ -1,0 +1,73 @@
+// The changes that a planner can make to the proposal.
+part of app
+
+import ./town { Stop }
+
+fn App.adopt(edit self, plan: Plan, take notice: Text) {
+  @earlier.push(Frozen.of(@survey.plan))
+  @measure(plan, @survey.mode, @survey.limit)
+  @say(notice)
+}
+
+pub fn App.undo(edit self) {
+  plan = @earlier.pop() else return @say("There's nothing to undo.")
+  @measure(plan.value, @survey.mode, @survey.limit)
+  @say("Undone.")
+}
+
+pub fn App.reset(edit self) { @adopt(Plan.today(@town.value), "Back to today's stops.") }
+
+// Moves the cursor to the next or the previous stop. From elsewhere, it goes to the corner's own.
+pub fn App.visit_stop(edit self, step: Int) {
+  stops = @survey.plan.stops[..]
+  corners = Set.of(stops.map(stop => stop.corner)).keys()
+  if corners.is_empty() { return @say("There are no stops.") }
+  @cursor = if corners.find(@cursor) is some(at) {
+    corners[(at + step).floor_mod(corners.size)]
+  } else {
+    stops[@survey.walks.from[@cursor]?.stop else 0].corner
+  }
+}
+
+// A stop at the cursor takes the name of one that's there today, or of a candidate, if it can.
+fn App.stop_here(self) -> Stop {
+  (@town.stops + @town.candidates).first_where(stop => stop.corner == @cursor)
+    else Stop { name: "New {@town.corners[@cursor].id}", corner: @cursor }
+}
+
+pub fn App.add_stop(edit self) {
+  if @survey.plan.stop_at(@cursor) is not none { return @say("There's already a stop here.") }
+  if not @town.route.has(@cursor) { return @say("The bus doesn't pass this corner.") }
+  stop = @stop_here()
+  @adopt(@survey.plan.with_stop(stop), "Added {stop.name}.")
+}
+
+pub fn App.remove_stop(edit self) {
+  number = @survey.plan.stop_at(@cursor) else return @say("There's no stop here. Tab goes to one.")
+  var plan = copy @survey.plan
+  removed = plan.stops.remove(number)
+  @adopt(plan, "Removed {removed.name}.")
+}
+
+// Slides the cursor's stop to the route's next free corner, or its previous one if `step` is -1.
+pub fn App.slide_stop(edit self, step: Int) {
+  require step.abs() == 1
+
+  number = @survey.plan.stop_at(@cursor) else return @say("There's no stop here. Tab goes to one.")
+  var position = @route_position
+  if @town.route.get(position) != @cursor {
+    position = @town.route.find(@cursor) else return @say("This stop isn't on the route.")
+  }
+
+  var plan = copy @survey.plan
+  while plan.stop_at(@town.route[position]) is not none {
+    position += step
+    if not 0 <= position < @town.route.size {
+      return @say("The route has no free corner that way.")
+    }
+  }
+
+  (@route_position, @cursor) = (position, @town.route[position])
+  plan.stops[number].corner = @cursor
+  @adopt(plan, "Moved {plan.stops[number].name} to {@town.corners[@cursor].id}.")
+}
