@@ -7,7 +7,7 @@ import ./plan { Plan }
 import ./reach { Minutes }
 import ./survey { Survey }
 import ./town { Town }
-import ./ways { Mode }
+import ./ways { Kind, Mode, Way }
 
 const usual_limit: Minutes = 5
 
@@ -20,6 +20,8 @@ pub type App {
   pub readonly survey: Frozen<Survey>,
   pub readonly cursor: Size,
   pub readonly zoom: Zoom = 0,
+  // The first end and the kind of the crossing that's being drawn.
+  pub readonly drawing: (Size, Kind)? = none,
   pub dialog: Dialog? = none,
   // What has been typed into the dialog.
   pub typed: Text = "",

@@ -2,6 +2,7 @@
 part of app
 
 import ./town { Stop }
+import ./wording
 
 fn App.adopt(edit self, plan: Plan, take notice: Text) {
   @earlier.push(Frozen.of(@survey.plan))
@@ -70,4 +71,36 @@ pub fn App.slide_stop(edit self, step: Int) {
   (@route_position, @cursor) = (position, @town.route[position])
   plan.stops[number].corner = @cursor
   @adopt(plan, "Moved {plan.stops[number].name} to {@town.corners[@cursor].id}.")
+}
+
+pub fn App.start_crossing(edit self, kind: Kind) { @drawing = (@cursor, kind) }
+
+pub fn App.cancel_crossing(edit self) { @drawing = none }
+
+// The crossing that's being drawn, as far as the cursor.
+pub fn App.draft_crossing(self) -> Way? {
+  (start, kind) = try @drawing
+  Way.straight(@town.corners, start, @cursor, kind)
+}
+
+pub fn App.finish_crossing(edit self) {
+  draft = @draft_crossing() else return
+  if draft.from == draft.to { return @say("Move to the other end first.") }
+  @drawing = none
+  if @survey.plan.crossings.any(way => {
+    way.kind == draft.kind and way.ends_at(draft.from) and way.ends_at(draft.to)
+  }) {
+    return @say("That crossing is already drawn.")
+  }
+
+  @adopt(@survey.plan.with_crossing(draft), "Added {wording.crossing(@town.corners, draft)}.")
+}
+
+// If several crossings end at the cursor, this erases the newest.
+pub fn App.erase_crossing(edit self) {
+  number = @survey.plan.crossings.find_last_where(way => way.ends_at(@cursor))
+    else return @say("No crossing of yours ends here.")
+  var plan = copy @survey.plan
+  erased = plan.crossings.remove(number)
+  @adopt(plan, "Erased {wording.crossing(@town.corners, erased)}.")
 }

@@ -18,6 +18,7 @@ pub fn draw(edit frame: Frame, app: App) {
   scene.draw_ravines(edit sketch)
   for way in app.town.ways { scene.draw_way(edit sketch, way) }
   scene.draw_walk(edit sketch)
+  scene.draw_crossings(edit sketch)
   scene.draw_homes(edit sketch)
   sketch.paint(edit frame)
   scene.draw_scale(edit frame)
@@ -67,6 +68,16 @@ fn Scene.draw_way(self, edit sketch: Sketch, way: Way) {
 fn Scene.draw_walk(self, edit sketch: Sketch) {
   for step in @app.survey.walks.path(@app.cursor) {
     sketch.line(@dot(step.from), @dot(step.to), @pen(step.kind, palette.pink))
+  }
+}
+
+fn Scene.draw_crossings(self, edit sketch: Sketch) {
+  for way in @app.survey.plan.crossings {
+    sketch.line(@dot(way.from), @dot(way.to), @pen(way.kind, palette.amber))
+  }
+
+  if @app.draft_crossing() is some(draft) {
+    sketch.line(@dot(draft.from), @dot(draft.to), @pen(draft.kind, palette.pink))
   }
 }
 

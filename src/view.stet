@@ -7,6 +7,7 @@ import ./dialogs
 import ./map_view
 import ./palette
 import ./sidebar
+import ./wording
 
 const arrows: [(Key, Heading); 4] = [(:up, :up), (:down, :down), (:left, :left), (:right, :right)]
 const corners_per_leap = 8
@@ -23,14 +24,24 @@ pub fn show(edit app: App) {
     sidebar.show(app)
   })
 
-  ui.label(app.notice, Style { color: palette.amber, bold: true })
+  ui.label(status(app), Style { color: palette.amber, bold: true })
   ui.key_help()
 
   cursor_keys(edit app)
-  editing_keys(edit app)
+  if app.drawing is none { editing_keys(edit app) } else { drawing_keys(edit app) }
   view_keys(edit app)
   if ui.is_pressed(:char('q'), help: "quit") { ui.quit() }
   dialogs.show(edit app)
+}
+
+fn status(app: App) -> Text {
+  draft = app.draft_crossing() else return app.notice
+  if not app.notice.is_empty() { return app.notice }
+  if draft.from == draft.to {
+    return "Use the arrows to reach the other end of the {draft.kind.name}."
+  }
+
+  "Drawing {wording.crossing(app.town.corners, draft)}"
 }
 
 fn is_typed(key: Char, help: Str = "") -> Bool { ui.is_pressed(:char(key), help: help) }
@@ -53,8 +64,16 @@ fn editing_keys(edit app: App) {
   if is_typed('.', "slide") { app.slide_stop(1) }
   if is_typed('a', "add") { app.add_stop() }
   if is_typed('x') { app.remove_stop() }
+  if is_typed('b', "bridge") { app.start_crossing(:footbridge) }
+  if is_typed('t') { app.start_crossing(:stairs) }
+  if is_typed('e') { app.erase_crossing() }
   if is_typed('u') { app.undo() }
   if is_typed('r') { app.reset() }
+}
+
+fn drawing_keys(edit app: App) {
+  if ui.is_pressed(:enter, help: "end it here") { app.finish_crossing() }
+  if ui.is_pressed(:escape, help: "cancel") { app.cancel_crossing() }
 }
 
 fn view_keys(edit app: App) {

@@ -117,3 +117,23 @@ test "every change can be undone, even going back to today" {
   expect stops_after("..xuu") == [west_foot] and stops_after(".uuu") == [west_rim]
   expect stops_after("..r") == [west_rim] and stops_after("..ru") == [east_foot]
 }
+
+test "a footbridge counts once it's finished, in both views" {
+  expect screen_after("b{right}").contains(each("to east_rim: 50 m, slope 0%", "Gain 0"))
+  expect screen_after("b{right}\r{each("", "f")}").contains(each("Gain +40", "Proposal 0:40", "#"))
+}
+
+test "new stairs help nobody in the step-free view" {
+  expect screen_after("t{right}\r").contains("Gain +40")
+  expect screen_after("t{right}\rf").contains("Gain 0")
+}
+
+test "a crossing can be canceled, erased from either end, or undone" {
+  ending = each("{escape}\r", "\re", "\r{left}e", "\ru")
+  expect screen_after("b{right}{ending}").contains("Gain 0")
+}
+
+test "a crossing needs two ends, and isn't drawn twice" {
+  expect screen_after("b\r").contains("Move to the other end first.")
+  expect screen_after("b{right}\rb{left}\r").contains("already drawn")
+}

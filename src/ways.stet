@@ -43,6 +43,8 @@ pub fn Way.straight(corners: [Corner], from: Size, to: Size, kind: Kind) -> Way 
   Way { from, to, kind, length: max(distance, 1), rise }
 }
 
+pub fn Way.ends_at(self, corner: Size) -> Bool { @from == corner or @to == corner }
+
 pub type Ms = Int where it >= 1
 
 // One direction of a way.

@@ -1,5 +1,6 @@
 // How amounts are written for the planner.
 import ./walks { Walk }
+import ./ways { Corner, Way }
 
 // This rounds up, so that a walk that's just over the limit never reads as the limit itself.
 pub fn seconds(walk: Walk) -> Int { walk.ms.ceil_div(1000) }
@@ -25,3 +26,8 @@ expect percent(999, 1000) == "99%" and percent(0, 0) == "-"
 pub fn metres(centimetres: Int) -> Text { "{(centimetres + 50).floor_div(100).with_commas()} m" }
 
 expect metres(2310_50) == "2,311 m" and metres(-3_20) == "-3 m"
+
+pub fn crossing(corners: [Corner], way: Way) -> Text {
+  ends = "from {corners[way.from].id} to {corners[way.to].id}"
+  "{way.kind.name} {ends}: {metres(way.length)}, slope {percent(way.rise.abs(), way.length)}"
+}
