@@ -5,13 +5,14 @@ import ./camera { Bounds, Zoom }
 import ./cursor { Heading }
 import ./plan { Plan }
 import ./reach { Minutes }
+import ./suggest { Suggestion }
 import ./survey { Survey }
 import ./town { Town }
 import ./ways { Kind, Mode, Way }
 
 const usual_limit: Minutes = 5
 
-pub type Dialog = | search
+pub type Dialog = search | suggestions(List<Suggestion>)
 
 // This is copied for every key, so whatever is large is Frozen.
 pub type App {
@@ -23,8 +24,9 @@ pub type App {
   // The first end and the kind of the crossing that's being drawn.
   pub readonly drawing: (Size, Kind)? = none,
   pub dialog: Dialog? = none,
-  // What has been typed into the dialog.
+  // What has been typed into the dialog, and which row of its list is selected.
   pub typed: Text = "",
+  pub selected: Size = 0,
   // What the last key did, or why it did nothing.
   pub notice: Text = "",
   earlier: List<Frozen<Plan>> = [],
@@ -64,7 +66,7 @@ pub fn App.move_cursor(edit self, heading: Heading, corners: Size) {
   }
 }
 
-pub fn App.ask(edit self, take dialog: Dialog) { (@dialog, @typed) = (dialog, "") }
+pub fn App.ask(edit self, take dialog: Dialog) { (@dialog, @typed, @selected) = (dialog, "", 0) }
 
 pub fn App.search(edit self) {
   @dialog = none

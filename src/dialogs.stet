@@ -1,10 +1,13 @@
 // The boxes that open over the map.
 import extra/term_ui as ui
 import ./app { App }
+import ./suggest { Suggestion }
+import ./wording
 
 pub fn show(edit app: App) {
   match app.dialog else return {
     :search => search(edit app)
+    :suggestions(ranked) => suggestions(edit app, ranked)
   }
 }
 
@@ -19,6 +22,32 @@ fn search(edit app: App) {
       app.search()
     }
 
+    close_on_escape(edit app)
+  })
+}
+
+const suggestion_columns = [
+  ui.TableColumn { title: "Candidate, best first" },
+  ui.TableColumn { title: "Gain the bus", width: :fixed(12), align: :right },
+  ui.TableColumn { title: "Walk less", width: :fixed(10), align: :right },
+]
+
+fn suggestions(edit app: App, ranked: [Suggestion]) {
+  title = "Best next stop: {app.survey.mode.title.lower_ascii()}, {app.survey.limit} min"
+  ui.dialog("suggestions", title, width: :fixed(56), () => {
+    app.selected = ui.table_list(
+      "ranked",
+      suggestion_columns,
+      ranked.size,
+      app.selected,
+      height: :at_most(12),
+      (row, column) => match column {
+        0 => ui.label(ranked[row].stop.name)
+        1 => ui.label(wording.signed(ranked[row].effect.gain), align: :right)
+        else => ui.label(ranked[row].effect.shorter.with_commas(), align: :right)
+      },
+    )
+    if ui.is_pressed(:enter, help: "add it") { app.accept(ranked[app.selected]) }
     close_on_escape(edit app)
   })
 }

@@ -30,10 +30,11 @@ pub fn App.visit_stop(edit self, step: Int) {
   }
 }
 
-// A stop at the cursor takes the name of one that's there today, or of a candidate, if it can.
+// A stop at the cursor takes the name of a candidate there, or of today's stop, if it can.
 fn App.stop_here(self) -> Stop {
-  (@town.stops + @town.candidates).first_where(stop => stop.corner == @cursor)
-    else Stop { name: "New {@town.corners[@cursor].id}", corner: @cursor }
+  (@survey.plan.candidates + @town.candidates + @town.stops).first_where(
+    stop => stop.corner == @cursor
+  ) else Stop { name: "New {@town.corners[@cursor].id}", corner: @cursor }
 }
 
 pub fn App.add_stop(edit self) {
@@ -103,4 +104,30 @@ pub fn App.erase_crossing(edit self) {
   var plan = copy @survey.plan
   erased = plan.crossings.remove(number)
   @adopt(plan, "Erased {wording.crossing(@town.corners, erased)}.")
+}
+
+pub fn App.toggle_candidate(edit self) {
+  var plan = copy @survey.plan
+  if plan.candidates.any(candidate => candidate.corner == @cursor) {
+    plan.candidates.retain(candidate => candidate.corner != @cursor)
+    return @adopt(plan, "This corner is no longer a candidate.")
+  }
+
+  if not @town.route.has(@cursor) { return @say("The bus doesn't pass this corner.") }
+  plan.candidates.push(@stop_here())
+  @adopt(plan, "Marked as a candidate.")
+}
+
+pub fn App.suggest(edit self) {
+  candidates = @survey.plan.candidates[..]
+  if candidates.is_empty() { return @say("Mark some candidates first, with m.") }
+  helpful = suggest.rank(candidates, @town.homes, @survey.walks, @survey.limit)
+    .filter(each => each.effect.shorter > 0)
+  if helpful.is_empty() { return @say("No candidate would shorten anyone's walk.") }
+  @ask(:suggestions(helpful))
+}
+
+pub fn App.accept(edit self, suggestion: Suggestion) {
+  (@dialog, @cursor) = (none, suggestion.stop.corner)
+  @add_stop()
 }

@@ -98,6 +98,10 @@ fn Scene.label(self, edit frame: Frame, corner: Size, text: Str, style: Style) {
 }
 
 fn Scene.draw_stops(self, edit frame: Frame) {
+  for candidate in @app.survey.plan.candidates {
+    @label(edit frame, candidate.corner, "◇", Style { color: palette.amber, bold: true })
+  }
+
   for number, stop in @app.survey.plan.stops {
     @label(edit frame, stop.corner, "{number + 1}", palette.stop_style)
   }

@@ -4,9 +4,9 @@ import ./walks { Walks, is_no_longer }
 import ./ways { Mode, Way, are_links_of, is_walkable, links_of }
 
 // `stops` has every stop, and not just the new ones.
-pub data Plan { stops: List<Stop>, crossings: List<Way> = [] }
+pub data Plan { stops: List<Stop>, crossings: List<Way> = [], candidates: List<Stop> = [] }
 
-pub fn Plan.today(town: Town) -> Plan { Plan { stops: town.stops } }
+pub fn Plan.today(town: Town) -> Plan { Plan { stops: town.stops, candidates: town.candidates } }
 
 pub fn Plan.stop_at(self, corner: Size) -> Size? {
   @stops.find_where(stop => stop.corner == corner)

@@ -67,6 +67,8 @@ fn editing_keys(edit app: App) {
   if is_typed('b', "bridge") { app.start_crossing(:footbridge) }
   if is_typed('t') { app.start_crossing(:stairs) }
   if is_typed('e') { app.erase_crossing() }
+  if is_typed('m') { app.toggle_candidate() }
+  if is_typed('g', "suggest") { app.suggest() }
   if is_typed('u') { app.undo() }
   if is_typed('r') { app.reset() }
 }

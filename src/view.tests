@@ -137,3 +137,16 @@ test "a crossing needs two ends, and isn't drawn twice" {
   expect screen_after("b\r").contains("Move to the other end first.")
   expect screen_after("b{right}\rb{left}\r").contains("already drawn")
 }
+
+test "the best marked candidate is suggested, and Enter adds it" {
+  marks = "{down}m/east_rim\rm\t"
+  expect screen_after(marks).contains("◇")
+  expect screen_after("{marks}g").contains("New east_rim +40 40")
+  expect stops_after("{marks}g\r") == [west_rim, east_rim]
+  expect stops_after("{marks}g{down}\r") == [west_rim, west_foot]
+}
+
+test "nothing is suggested if no candidate would help the proposal" {
+  expect screen_after(each("g", "mmg", "{left}mg")).contains("Mark some candidates first")
+  expect screen_after("{right}mag").contains("No candidate would shorten anyone's walk.")
+}
