@@ -5,6 +5,7 @@ import ./camera { Bounds, Zoom }
 import ./cursor { Heading }
 import ./plan { Plan }
 import ./reach { Minutes }
+import ./report { Report }
 import ./suggest { Suggestion }
 import ./survey { Survey }
 import ./town { Town }
@@ -12,7 +13,7 @@ import ./ways { Kind, Mode, Way }
 
 const usual_limit: Minutes = 5
 
-pub type Dialog = search | suggestions(List<Suggestion>)
+pub type Dialog = search | suggestions(List<Suggestion>) | comparison(Text)
 
 // This is copied for every key, so whatever is large is Frozen.
 pub type App {
@@ -72,6 +73,11 @@ pub fn App.search(edit self) {
   @dialog = none
   @cursor = cursor.search(@town.value, @cursor, @typed.trim())
     else return @say("No corner or street is called {@typed}.")
+}
+
+pub fn App.compare(edit self) {
+  summary = Report.new(@town.value, @survey.plan, @survey.limit).summary()
+  @ask(:comparison(summary))
 }
 
 fn App.say(edit self, take notice: Text) { @notice = notice }

@@ -8,12 +8,21 @@ pub fn show(edit app: App) {
   match app.dialog else return {
     :search => search(edit app)
     :suggestions(ranked) => suggestions(edit app, ranked)
+    :comparison(summary) => page(edit app, "Against today", summary)
   }
 }
 
 fn close_on_escape(edit app: App) {
   if ui.is_pressed(:escape, help: "close") { app.dialog = none }
   ui.key_help()
+}
+
+fn page(edit app: App, title: Str, text: Str) {
+  lines = text.lines()
+  ui.dialog(title, title, width: :fixed(76), height: :percent(95), () => {
+    ui.scroll_list("lines", lines.size, line => ui.label(lines[line]))
+    close_on_escape(edit app)
+  })
 }
 
 fn search(edit app: App) {

@@ -3,7 +3,7 @@ import extra/term_ui as ui
 import extra/tui { Style }
 import ./app { App }
 import ./palette { change_color, change_symbol }
-import ./reach { Change, Tally }
+import ./reach { Change }
 import ./survey { Survey }
 import ./town { Stop }
 import ./walks { Walk }
@@ -26,10 +26,6 @@ fn line(name: Str, value: Str, style: Style = Style {}) {
   })
 }
 
-fn share(tally: Tally) -> Text {
-  "{tally.within().with_commas()} {wording.percent(tally.within(), tally.everyone()).pad_start(4)}"
-}
-
 fn change_line(change: Change, name: Str, count: Int) {
   line("{change_symbol(change)} {name}", wording.signed(count), Style {
     color: change_color(change),
@@ -38,8 +34,8 @@ fn change_line(change: Change, name: Str, count: Int) {
 
 fn totals(survey: Survey) {
   ui.panel("{survey.mode.title}, {survey.limit} min", () => {
-    line("Today", share(survey.tally_today))
-    line("Proposal", share(survey.tally), Style { bold: true })
+    line("Today", wording.share(survey.tally_today))
+    line("Proposal", wording.share(survey.tally), Style { bold: true })
     change_line(:gains, "Gain", survey.comparison.gain)
     change_line(:loses, "Lose", -survey.comparison.lose)
     line("No path to a stop", survey.tally.cut_off.with_commas())

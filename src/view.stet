@@ -80,6 +80,7 @@ fn drawing_keys(edit app: App) {
 
 fn view_keys(edit app: App) {
   if is_typed('f', "step-free") { app.toggle_step_free() }
+  if is_typed('c') { app.compare() }
   if is_typed('[') { app.change_limit(-1) }
   if is_typed(']') { app.change_limit(1) }
 }

@@ -150,3 +150,8 @@ test "nothing is suggested if no candidate would help the proposal" {
   expect screen_after(each("g", "mmg", "{left}mg")).contains("Mark some candidates first")
   expect screen_after("{right}mag").contains("No candidate would shorten anyone's walk.")
 }
+
+test "c compares both views with today" {
+  expect screen_after("t{right}\rc").contains("Gain the bus +40 0")
+  expect screen_after("c{escape}") == screen_after("")
+}

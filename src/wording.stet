@@ -1,4 +1,5 @@
 // How amounts are written for the planner.
+import ./reach { Tally }
 import ./walks { Walk }
 import ./ways { Corner, Way }
 
@@ -22,6 +23,10 @@ pub fn percent(part: Int, whole: Int) -> Text {
 }
 
 expect percent(999, 1000) == "99%" and percent(0, 0) == "-"
+
+pub fn share(tally: Tally) -> Text {
+  "{tally.within().with_commas()} {percent(tally.within(), tally.everyone()).pad_start(4)}"
+}
 
 pub fn metres(centimetres: Int) -> Text { "{(centimetres + 50).floor_div(100).with_commas()} m" }
 

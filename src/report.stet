@@ -1,0 +1,87 @@
+// A proposal's comparison with today, as text to read and as a sheet to work on.
+import csv
+import unicode
+import ./plan { Plan }
+import ./reach { Minutes }
+import ./survey { Survey }
+import ./town { Stop, Town }
+import ./walks { Walk }
+import ./wording
+
+// A comparison always has both views, so that a gain by stairs can't hide a loss without them.
+pub type Report { town: read Town, plan: read Plan, views: [Survey; 2] }
+
+pub fn Report.new(town: Town, plan: Plan, limit: Minutes) -> Report {
+  views = [Survey.new(town, plan, :with_stairs, limit), Survey.new(town, plan, :step_free, limit)]
+  Report { town, plan, views }
+}
+
+fn Report.row(self, title: Str, cell: fn(Survey) -> Text) -> List<Text> {
+  [title, cell(@views[0]), cell(@views[1])]
+}
+
+fn Report.total_rows(self) -> List<List<Text>> {
+  [
+    @row("Residents within {@views[0].limit} min", view => view.mode.title),
+    @row("  Today", view => wording.share(view.tally_today)),
+    @row("  Proposal", view => wording.share(view.tally)),
+    @row("  Gain the bus", view => wording.signed(view.comparison.gain)),
+    @row("  Lose the bus", view => wording.signed(-view.comparison.lose)),
+    [],
+    ["Of all {@views[0].tally.everyone().with_commas()} residents"],
+    @row("  Walk less", view => view.comparison.shorter.with_commas()),
+    @row("  Walk more", view => view.comparison.longer.with_commas()),
+    @row("  No path today", view => view.tally_today.cut_off.with_commas()),
+    @row("  No path in the proposal", view => view.tally.cut_off.with_commas()),
+  ]
+}
+
+fn Report.stop_rows(
+  self,
+  title: Str,
+  stops: [Stop],
+  count: fn(Survey, Size) -> Int,
+) -> List<List<Text>> {
+  var rows: List<List<Text>> = [[], [title]]
+  for number, stop in stops {
+    name = "  {stop.name} ({@town.corners[stop.corner].id})"
+    rows.push(@row(name, view => count(view, number).with_commas()))
+  }
+
+  rows
+}
+
+pub fn Report.summary(self) -> Text {
+  rows = @total_rows()
+    + @stop_rows("Today's stops", @town.stops, (view, stop) => view.tally_today.at_stop[stop])
+    + @stop_rows("Proposed stops", @plan.stops, (view, stop) => view.tally.at_stop[stop])
+  var text = unicode.format_table(rows, [:left, :right, :right])
+  if not @plan.crossings.is_empty() { text.add("\nProposed crossings\n") }
+  for way in @plan.crossings { text.add("  {wording.crossing(@town.corners, way)}\n") }
+  text
+}
+
+fn walk_cells(walk: Walk?, stops: [Stop]) -> List<Text> {
+  found = walk else return ["", ""]
+  [stops[found.stop].name, "{wording.seconds(found)}"]
+}
+
+// A row for each corner of each block, in each view.
+pub fn Report.homes_sheet(self) -> Text {
+  var sheet = csv.Writer.for_people(',')
+  headings =
+    "view block corner residents stop_today seconds_today stop_proposed seconds_proposed change"
+  sheet.write_row(headings.words().map(heading => "{heading}"))
+  for view in @views {
+    for home in @town.homes {
+      corner = home.corner
+      who: List<Text> = [view.mode.name, home.block, @town.corners[corner].id, "{home.residents}"]
+      today = walk_cells(view.walks_today.from[corner], @town.stops)
+      proposed = walk_cells(view.walks.from[corner], @plan.stops)
+      sheet.write_row(who + today + proposed + [view.change_at(corner).name])
+    }
+  }
+
+  // Without this mark, Excel garbles accents.
+  "\u{feff}{sheet.take_text()}"
+}

@@ -1,0 +1,51 @@
+import ./towns { east_rim, ravine_town, west_rim }
+import ./ways { Way }
+
+// The stop moves across the ravine, and new stairs lead to it.
+fn moved_with_stairs(town: Town) -> Plan {
+  Plan {
+    stops: [Stop { name: "Orilla", corner: east_rim }],
+    crossings: [Way.straight(town.corners, west_rim, east_rim, :stairs)],
+  }
+}
+
+test "the summary shows a loss that only the step-free view has" {
+  town = ravine_town()
+  plan = moved_with_stairs(town)
+  expect Report.new(town, plan, 5).summary() == """
+    Residents within 5 min     With stairs  Step-free
+      Today                       107  72%   100  68%
+      Proposal                    147 100%    40  27%
+      Gain the bus                     +40        +40
+      Lose the bus                       0       -100
+
+    Of all 147 residents
+      Walk less                         40         40
+      Walk more                        107        100
+      No path today                      0          7
+      No path in the proposal            0          7
+
+    Today's stops
+      Mercado (west_rim)               107        100
+
+    Proposed stops
+      Orilla (east_rim)                147         40
+
+    Proposed crossings
+      stairs from west_rim to east_rim: 50 m, slope 0%
+
+    """
+}
+
+test "the sheet has each home's walk in both views" {
+  town = ravine_town()
+  plan = moved_with_stairs(town)
+  expect Report.new(town, plan, 5).homes_sheet().lines()[1..] == [
+    "with_stairs,w,west_rim,100,Mercado,0,Orilla,80,stays_in",
+    "with_stairs,e,east_rim,40,Mercado,1000,Orilla,0,gains",
+    "with_stairs,h,hilltop,7,Mercado,110,Orilla,190,stays_in",
+    "step_free,w,west_rim,100,Mercado,0,Orilla,1000,loses",
+    "step_free,e,east_rim,40,Mercado,1000,Orilla,0,gains",
+    "step_free,h,hilltop,7,,,,,stays_out",
+  ]
+}
