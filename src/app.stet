@@ -13,7 +13,7 @@ import ./ways { Kind, Mode, Way }
 
 const usual_limit: Minutes = 5
 
-pub type Dialog = search | suggestions(List<Suggestion>) | comparison(Text)
+pub type Dialog = search | suggestions(List<Suggestion>) | comparison(Text) | save | quit
 
 // This is copied for every key, so whatever is large is Frozen.
 pub type App {
@@ -30,6 +30,7 @@ pub type App {
   pub selected: Size = 0,
   // What the last key did, or why it did nothing.
   pub notice: Text = "",
+  last_saved: Frozen<Plan>? = none,
   earlier: List<Frozen<Plan>> = [],
   // Where on the route the last slide ended, which matters if the bus passes that corner twice.
   route_position: Int = 0,
@@ -78,6 +79,16 @@ pub fn App.search(edit self) {
 pub fn App.compare(edit self) {
   summary = Report.new(@town.value, @survey.plan, @survey.limit).summary()
   @ask(:comparison(summary))
+}
+
+pub fn App.has_unsaved_work(self) -> Bool {
+  is_saved = @last_saved is some(saved) and saved.value == @survey.plan
+  not is_saved and @survey.plan != Plan.today(@town.value)
+}
+
+pub fn App.mark_saved(edit self, name: Str) {
+  (@dialog, @last_saved) = (none, Frozen.of(@survey.plan))
+  @say("Saved in proposals/{name}, with its comparison.")
 }
 
 fn App.say(edit self, take notice: Text) { @notice = notice }

@@ -1,14 +1,17 @@
 // The boxes that open over the map.
 import extra/term_ui as ui
 import ./app { App }
+import ./storage
 import ./suggest { Suggestion }
 import ./wording
 
-pub fn show(edit app: App) {
+pub fn show(edit app: App, folder: Path) {
   match app.dialog else return {
     :search => search(edit app)
     :suggestions(ranked) => suggestions(edit app, ranked)
     :comparison(summary) => page(edit app, "Against today", summary)
+    :save => save(edit app, folder)
+    :quit => confirm_quit(edit app)
   }
 }
 
@@ -57,6 +60,35 @@ fn suggestions(edit app: App, ranked: [Suggestion]) {
       },
     )
     if ui.is_pressed(:enter, help: "add it") { app.accept(ranked[app.selected]) }
+    close_on_escape(edit app)
+  })
+}
+
+// After a failure the box stays open, so that the planner can try again.
+fn save(edit app: App, folder: Path) {
+  ui.dialog("save", "Save this proposal as", () => {
+    if ui.text_input("name", edit app.typed, placeholder: "a new name") {
+      save_as_typed(edit app, folder)
+    }
+
+    close_on_escape(edit app)
+  })
+}
+
+fn save_as_typed(edit app: App, folder: Path) {
+  name: Text = app.typed.trim()
+  storage.save_proposal(folder, name, app.town.value, app.survey.plan, app.survey.limit) catch e {
+    app.notice = "Can't save: {e.message}"
+    return
+  }
+
+  app.mark_saved(name)
+}
+
+fn confirm_quit(edit app: App) {
+  ui.dialog("quit", "This proposal isn't saved", () => {
+    if ui.is_pressed(:char('s'), help: "save") { app.ask(:save) }
+    if ui.is_pressed(:char('y'), help: "quit anyway") { ui.quit() }
     close_on_escape(edit app)
   })
 }

@@ -23,11 +23,11 @@ Options is cli.Cli { map as "MAP" }
 const time_to_stop = 5s
 
 // Takes over the terminal, runs the view until it ends, and then puts the terminal back.
-fn run_on_screen(edit app: App) -> ui.Ending {
+fn run_on_screen(edit app: App, folder: Path) -> ui.Ending {
   keys_only = ui.Options { uses_mouse: false, uses_alt: false }
   (ending, received) = terminal.full_screen(time_to_stop, screen => with ScreenIo = screen.io() {
     ui.run(edit app, keys_only, (edit draft, edit provider) => with ui.View = edit provider {
-      view.show(edit draft)
+      view.show(edit draft, folder)
     })
   })
 
@@ -38,12 +38,13 @@ fn run_on_screen(edit app: App) -> ui.Ending {
 
 fn main() -> u8 {
   options = cli.read<Options>("reach") catch e { return cli.report(e) }
-  town = storage.load_town(options.map.path()) catch e {
+  folder = options.map.path()
+  town = storage.load_town(folder) catch e {
     return io.report(1, "reach: {system.unquoted_line(e.message)}")
   }
 
   var app = App.new(town)
-  ending = run_on_screen(edit app) catch e {
+  ending = run_on_screen(edit app, folder) catch e {
     return io.report(1, "reach: can't use the terminal: {e}")
   }
 

@@ -1,4 +1,4 @@
-// Reads the CSV sheets that describe a town. Every number and every reference is checked here.
+// The CSV sheets that describe a town or a plan. Every number and reference is checked here.
 import csv
 import ./town { Stop, Town, homes_of_block }
 import ./ways { Corner, Kind, Point, Way }
@@ -156,4 +156,22 @@ pub fn add_ravines(edit town: Town, text: Str) {
   each_row<RavineRow>(text, row => {
     town.ravines.get_or_insert(row.name else "", []).push(point(row.x, row.y))
   })
+}
+
+pub fn write_stops(town: Town, stops: [Stop]) -> Text {
+  var sheet = csv.Writer.for_programs(',', line_ending: :lf)
+  sheet.write_row(["name", "corner"])
+  for stop in stops { sheet.write_row([stop.name, town.corners[stop.corner].id]) }
+  sheet.take_text()
+}
+
+pub fn write_crossings(town: Town, crossings: [Way]) -> Text {
+  var sheet = csv.Writer.for_programs(',', line_ending: :lf)
+  sheet.write_row(["from", "to", "kind", "length"])
+  for way in crossings {
+    metres = "{way.length / 100}.{(way.length % 100).zero_pad(2)}"
+    sheet.write_row([town.corners[way.from].id, town.corners[way.to].id, way.kind.name, metres])
+  }
+
+  sheet.take_text()
 }

@@ -12,7 +12,8 @@ import ./wording
 const arrows: [(Key, Heading); 4] = [(:up, :up), (:down, :down), (:left, :left), (:right, :right)]
 const corners_per_leap = 8
 
-pub fn show(edit app: App) {
+// `folder` is the map's, where proposals are kept.
+pub fn show(edit app: App, folder: Path) {
   // A notice lasts until the next key.
   ui.intercept_keys(_ => {
     app.notice.clear()
@@ -30,8 +31,11 @@ pub fn show(edit app: App) {
   cursor_keys(edit app)
   if app.drawing is none { editing_keys(edit app) } else { drawing_keys(edit app) }
   view_keys(edit app)
-  if ui.is_pressed(:char('q'), help: "quit") { ui.quit() }
-  dialogs.show(edit app)
+  if is_typed('q', "quit") {
+    if app.has_unsaved_work() { app.ask(:quit) } else { ui.quit() }
+  }
+
+  dialogs.show(edit app, folder)
 }
 
 fn status(app: App) -> Text {
@@ -69,6 +73,7 @@ fn editing_keys(edit app: App) {
   if is_typed('e') { app.erase_crossing() }
   if is_typed('m') { app.toggle_candidate() }
   if is_typed('g', "suggest") { app.suggest() }
+  if is_typed('s', "save") { app.ask(:save) }
   if is_typed('u') { app.undo() }
   if is_typed('r') { app.reset() }
 }

@@ -1,6 +1,10 @@
 // A Session runs the view with no terminal.
+import system { FakeDisk }
+import unix { FakeProcess }
 import ./town { Town }
 import ./towns { east_foot, east_rim, hilltop, ravine_town, stops_at, west_foot, west_rim }
+
+with Fs, Disk, FileInfo, FileControl = FakeDisk.new(), Process = FakeProcess.new()
 
 const down = "\x1b[B"
 const right = "\x1b[C"
@@ -16,7 +20,8 @@ fn Desk.new(take town: Town = ravine_town()) -> Desk {
 // Types the keys, and returns the screen's words with one space between them.
 fn Desk.press(edit self, keys: Str) -> ignorable Text {
   @session.send_keys(keys, uses_alt: false)
-  frame = @session.render((edit provider) => with ui.View = edit provider { show(edit @app) })
+  frame =
+    @session.render((edit provider) => with ui.View = edit provider { show(edit @app, "map") })
   frame.text().words().list().join(" ")
 }
 
@@ -154,4 +159,32 @@ test "nothing is suggested if no candidate would help the proposal" {
 test "c compares both views with today" {
   expect screen_after("t{right}\rc").contains("Gain the bus +40 0")
   expect screen_after("c{escape}") == screen_after("")
+}
+
+test "a proposal is saved with its comparison" {
+  expect screen_after("b{right}\rs Puente Peñón \r").contains("Saved in proposals/Puente Peñón,")
+  expect Fs.files["map/proposals/Puente Peñón/comparison.txt"].contains("+40")
+}
+
+test "a name that's taken can be corrected" {
+  var desk = Desk.new()
+  expect desk.press(".sa\r.sa\r").contains("Can't save: there's already a proposal called a")
+  expect desk.press("2\r").contains("Saved in proposals/a2")
+}
+
+fn quits(keys: Str) -> Bool {
+  var desk = Desk.new()
+  desk.press(keys)
+  desk.session.has_quit()
+}
+
+test "q asks first if work would be lost" {
+  expect quits("q") and quits(".uq") and quits(".qy") and quits(".qsa\rq")
+  expect not quits(".qq") and not quits(".sb\r.q")
+}
+
+test "work that a full disk refused is still unsaved" {
+  Fs.free_bytes = 0
+  expect screen_after(".sa\r").contains("Can't save")
+  expect not quits(".sa\r{escape}q")
 }

@@ -1,0 +1,52 @@
+import sim
+import system { FakeDisk }
+import tasks
+import unix { FakeProcess }
+import ./towns { east_rim, ravine_town, stops_at, west_foot }
+
+with Fs, Disk, FileInfo, FileControl = FakeDisk.new(), Process = FakeProcess.new()
+
+// Returns whether the save succeeded.
+fn save_stop_at(corner: Size, name: Str = "a") -> Bool {
+  save_proposal("map", name, ravine_town(), Plan { stops: stops_at([corner]) }, 5) catch _ {
+    return false
+  }
+
+  true
+}
+
+fn saved_files(name: Str) -> Map<Text, List<u8>> {
+  var files = Map<Text, List<u8>>()
+  for path, bytes in Fs.files {
+    files[path.strip_prefix("map/proposals/{name}/") else continue] = bytes
+  }
+
+  files
+}
+
+test "a proposal never replaces another" {
+  expect save_stop_at(east_rim)
+  first = saved_files("a")
+  expect first.size == 5 and first["stops.csv"] == "name,corner\n1,east_rim\n"
+  expect not save_stop_at(west_foot) and saved_files("a") == first
+}
+
+test "a name can't lead out of the proposals' folder, or hide in it" {
+  expect not save_stop_at(east_rim, each("", "..", "../a", "a/b", ".a")) and Fs.files.is_empty()
+}
+
+test "of two planners who save under one name at once, one succeeds" {
+  corners = [east_rim, west_foot]
+  saved = tasks.map(corners, corner => save_stop_at(corner))
+  expect saved[0] != saved[1]
+  expect save_stop_at(corners[if saved[0] { 0 } else { 1 }], "winner")
+  expect saved_files("a") == saved_files("winner")
+}
+
+test "whatever fails, a proposal is whole or missing, and whole if its save succeeded" {
+  expect save_stop_at(east_rim, "whole")
+  has_succeeded = simulate(() => sim.with_crashes(() => save_stop_at(east_rim)))
+  Disk.restart(Sim.below(9))
+  expect saved_files("a") == saved_files("whole")
+    or (saved_files("a").is_empty() and not has_succeeded)
+}
