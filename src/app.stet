@@ -13,7 +13,13 @@ import ./ways { Kind, Mode, Way }
 
 const usual_limit: Minutes = 5
 
-pub type Dialog = search | suggestions(List<Suggestion>) | comparison(Text) | save | quit
+pub type Dialog =
+  | search
+  | suggestions(List<Suggestion>)
+  | comparison(Text)
+  | save
+  | open(List<Text>)
+  | quit
 
 // This is copied for every key, so whatever is large is Frozen.
 pub type App {
@@ -91,4 +97,4 @@ pub fn App.mark_saved(edit self, name: Str) {
   @say("Saved in proposals/{name}, with its comparison.")
 }
 
-fn App.say(edit self, take notice: Text) { @notice = notice }
+pub fn App.say(edit self, take notice: Text) { @notice = notice }

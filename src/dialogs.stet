@@ -1,6 +1,8 @@
 // The boxes that open over the map.
 import extra/term_ui as ui
+import extra/tui { Style }
 import ./app { App }
+import ./palette
 import ./storage
 import ./suggest { Suggestion }
 import ./wording
@@ -11,6 +13,7 @@ pub fn show(edit app: App, folder: Path) {
     :suggestions(ranked) => suggestions(edit app, ranked)
     :comparison(summary) => page(edit app, "Against today", summary)
     :save => save(edit app, folder)
+    :open(names) => open(edit app, folder, names)
     :quit => confirm_quit(edit app)
   }
 }
@@ -78,11 +81,36 @@ fn save(edit app: App, folder: Path) {
 fn save_as_typed(edit app: App, folder: Path) {
   name: Text = app.typed.trim()
   storage.save_proposal(folder, name, app.town.value, app.survey.plan, app.survey.limit) catch e {
-    app.notice = "Can't save: {e.message}"
-    return
+    return app.say("Can't save: {e.message}")
   }
 
   app.mark_saved(name)
+}
+
+pub fn list_proposals(edit app: App, folder: Path) {
+  names = storage.proposal_names(folder) catch e { return app.say("Can't open: {e.message}") }
+  if names.is_empty() { app.say("No proposal has been saved yet.") } else { app.ask(:open(names)) }
+}
+
+fn open(edit app: App, folder: Path, names: [Text]) {
+  ui.dialog("open", "Open a proposal", () => {
+    if app.has_unsaved_work() {
+      ui.label("The one on the map isn't saved.", Style { color: palette.red })
+    }
+
+    app.selected =
+      ui.list("names", names.size, app.selected, height: :at_most(12), at => ui.label(names[at]))
+    if ui.is_pressed(:enter, help: "open") { open_named(edit app, folder, names[app.selected]) }
+    close_on_escape(edit app)
+  })
+}
+
+fn open_named(edit app: App, folder: Path, name: Str) {
+  plan = storage.load_proposal(folder, name, app.town.value) catch e {
+    return app.say("Can't open: {e.message}")
+  }
+
+  app.open(name, plan)
 }
 
 fn confirm_quit(edit app: App) {

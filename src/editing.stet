@@ -18,6 +18,11 @@ pub fn App.undo(edit self) {
 
 pub fn App.reset(edit self) { @adopt(Plan.today(@town.value), "Back to today's stops.") }
 
+pub fn App.open(edit self, name: Str, plan: Plan) {
+  (@dialog, @last_saved) = (none, Frozen.of(plan))
+  @adopt(plan, "Opened {name}. To get back what you had, press u.")
+}
+
 // Moves the cursor to the next or the previous stop. From elsewhere, it goes to the corner's own.
 pub fn App.visit_stop(edit self, step: Int) {
   stops = @survey.plan.stops[..]

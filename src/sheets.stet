@@ -4,6 +4,7 @@ import ./town { Stop, Town, homes_of_block }
 import ./ways { Corner, Kind, Point, Way }
 
 const max_coordinate_metres = 100_000_000
+const max_length_metres = 3 * max_coordinate_metres
 const max_elevation_metres = 10_000
 const max_block_residents = 1_000_000_000
 
@@ -89,7 +90,7 @@ fn way_of(town: Town, row: WayRow) -> Way {
   if from == to { fail invalid("both ends are at corner {row.from}") }
   straight = Way.straight(town.corners, from, to, row.kind)
   metres = row.length else return straight
-  length = centimetres("length", metres, max_coordinate_metres)
+  length = centimetres("length", metres, max_length_metres)
 
   // Rounding and the map's projection can make a true length a little short of the straight line.
   if length < 1 or length < straight.length * 95 / 100 - 1_00 {
@@ -163,6 +164,12 @@ pub fn write_stops(town: Town, stops: [Stop]) -> Text {
   sheet.write_row(["name", "corner"])
   for stop in stops { sheet.write_row([stop.name, town.corners[stop.corner].id]) }
   sheet.take_text()
+}
+
+pub fn read_crossings(town: Town, text: Str) -> List<Way> {
+  var crossings = List<Way>()
+  each_row<WayRow>(text, row => crossings.push(way_of(town, row)))
+  crossings
 }
 
 pub fn write_crossings(town: Town, crossings: [Way]) -> Text {

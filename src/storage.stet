@@ -71,3 +71,23 @@ pub fn save_proposal(folder: Path, name: Str, town: Town, plan: Plan, limit: Min
     fail Failure { message: "{e}" }
   }
 }
+
+pub fn proposal_names(folder: Path) -> List<Text> {
+  entries = io.list("{folder}/proposals") catch e {
+    if e.reason is :missing { return [] }
+    fail Failure { message: "{e.unquoted()}" }
+  }
+
+  entries
+    .filter(entry => entry.stat.kind is :folder and is_proposal_name(entry.name))
+    .map(entry => entry.name)
+}
+
+pub fn load_proposal(folder: Path, name: Str, town: Town) -> Plan {
+  saved: Path = "{folder}/proposals/{name}"
+  Plan {
+    stops: read_sheet(saved, "stops.csv", text => sheets.read_stops(town, text)),
+    crossings: read_sheet(saved, "crossings.csv", text => sheets.read_crossings(town, text)),
+    candidates: read_sheet(saved, "candidates.csv", text => sheets.read_candidates(town, text)),
+  }
+}

@@ -2,6 +2,8 @@ import sim
 import system { FakeDisk }
 import tasks
 import unix { FakeProcess }
+import ./town { Stop }
+import ./ways { Kind, Way }
 import ./towns { east_rim, ravine_town, stops_at, west_foot }
 
 with Fs, Disk, FileInfo, FileControl = FakeDisk.new(), Process = FakeProcess.new()
@@ -49,4 +51,20 @@ test "whatever fails, a proposal is whole or missing, and whole if its save succ
   Disk.restart(Sim.below(9))
   expect saved_files("a") == saved_files("whole")
     or (saved_files("a").is_empty() and not has_succeeded)
+}
+
+type RouteCorner = Size where it < 4
+
+test "a proposal opens as it was saved" (
+  corners: List<RouteCorner>,
+  drawn: List<(RouteCorner, RouteCorner, Kind)>,
+) {
+  town = ravine_town()
+  stops = corners.map(corner => Stop { name: `="El Peñón", 2`, corner })
+  crossings = drawn
+    .filter(((from, to, _)) => from != to)
+    .map(((from, to, kind)) => Way.straight(town.corners, from, to, kind))
+  plan = Plan { stops, crossings, candidates: stops.first_items(2) }
+  save_proposal("map", "a", town, plan, 5)
+  expect proposal_names("map") == ["a"] and load_proposal("map", "a", town) == plan
 }

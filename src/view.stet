@@ -29,7 +29,7 @@ pub fn show(edit app: App, folder: Path) {
   ui.key_help()
 
   cursor_keys(edit app)
-  if app.drawing is none { editing_keys(edit app) } else { drawing_keys(edit app) }
+  if app.drawing is none { editing_keys(edit app, folder) } else { drawing_keys(edit app) }
   view_keys(edit app)
   if is_typed('q', "quit") {
     if app.has_unsaved_work() { app.ask(:quit) } else { ui.quit() }
@@ -63,7 +63,7 @@ fn cursor_keys(edit app: App) {
   if is_typed('-') { app.change_zoom(-1) }
 }
 
-fn editing_keys(edit app: App) {
+fn editing_keys(edit app: App, folder: Path) {
   if is_typed(',') { app.slide_stop(-1) }
   if is_typed('.', "slide") { app.slide_stop(1) }
   if is_typed('a', "add") { app.add_stop() }
@@ -74,6 +74,7 @@ fn editing_keys(edit app: App) {
   if is_typed('m') { app.toggle_candidate() }
   if is_typed('g', "suggest") { app.suggest() }
   if is_typed('s', "save") { app.ask(:save) }
+  if is_typed('o') { dialogs.list_proposals(edit app, folder) }
   if is_typed('u') { app.undo() }
   if is_typed('r') { app.reset() }
 }

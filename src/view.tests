@@ -188,3 +188,16 @@ test "work that a full disk refused is still unsaved" {
   expect screen_after(".sa\r").contains("Can't save")
   expect not quits(".sa\r{escape}q")
 }
+
+test "a saved proposal can be opened in a later session" {
+  expect screen_after("o").contains("No proposal has been saved yet.")
+  _ = screen_after(".sa\r.sb\r")
+  expect stops_after("o\r") == [west_foot] and stops_after("o{down}\r") == [east_foot]
+  expect quits("o\rq") and stops_after("xo\ru").is_empty()
+}
+
+test "a proposal that no longer fits the map is refused" {
+  _ = screen_after("sa\r")
+  Fs.files["map/proposals/a/stops.csv"] = copy "corner\ngone\n".bytes
+  expect screen_after("o\r").contains(`Can't open: stops.csv: line 2: there's no corner "gone"`)
+}
