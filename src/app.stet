@@ -13,7 +13,11 @@ import ./ways { Kind, Mode, Way }
 
 const usual_limit: Minutes = 5
 
+// What the map's colors stand for.
+pub type Layer = reach | time | height
+
 pub type Dialog =
+  | help
   | search
   | suggestions(List<Suggestion>)
   | comparison(Text)
@@ -30,6 +34,7 @@ pub type App {
   pub readonly zoom: Zoom = 0,
   // The first end and the kind of the crossing that's being drawn.
   pub readonly drawing: (Size, Kind)? = none,
+  pub readonly layer: Layer = :reach,
   pub dialog: Dialog? = none,
   // What has been typed into the dialog, and which row of its list is selected.
   pub typed: Text = "",
@@ -65,6 +70,8 @@ pub fn App.change_limit(edit self, minutes: Int) {
   limit = Minutes.of(@survey.limit + minutes) else return
   @measure(copy @survey.plan, @survey.mode, limit)
 }
+
+pub fn App.next_layer(edit self) { @layer = Layer.all[(Int(@layer) + 1) % Layer.all.size] }
 
 pub fn App.change_zoom(edit self, levels: Int) { @zoom = Zoom.of(@zoom + levels) else return }
 

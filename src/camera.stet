@@ -8,16 +8,18 @@ pub type Zoom = Int where 0 <= it <= 30
 // In dots. It keeps the outermost corners, and the cursor around them, off the edge.
 const margin = 3.0
 
-pub type Bounds { low: Point, high: Point }
+pub type Bounds { low: Point, high: Point, pub readonly bottom: Int, pub readonly top: Int }
 
 pub fn Bounds.around(corners: [Corner]) -> Bounds {
   var low = corners[0].at, high = corners[0].at
+  var bottom = corners[0].elevation, top = corners[0].elevation
   for corner in corners {
+    (bottom, top) = (min(bottom, corner.elevation), max(top, corner.elevation))
     low = Point { x: min(low.x, corner.at.x), y: min(low.y, corner.at.y) }
     high = Point { x: max(high.x, corner.at.x), y: max(high.y, corner.at.y) }
   }
 
-  Bounds { low, high }
+  Bounds { low, high, bottom, top }
 }
 
 pub type Camera { west: F64, north: F64, dots_per_cm: F64 }

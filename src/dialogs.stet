@@ -7,8 +7,11 @@ import ./storage
 import ./suggest { Suggestion }
 import ./wording
 
+const help: Str = embed "help.txt"
+
 pub fn show(edit app: App, folder: Path) {
   match app.dialog else return {
+    :help => page(edit app, "Keys and symbols", help)
     :search => search(edit app)
     :suggestions(ranked) => suggestions(edit app, ranked)
     :comparison(summary) => page(edit app, "Against today", summary)
@@ -25,7 +28,7 @@ fn close_on_escape(edit app: App) {
 
 fn page(edit app: App, title: Str, text: Str) {
   lines = text.lines()
-  ui.dialog(title, title, width: :fixed(76), height: :percent(95), () => {
+  ui.dialog(title, title, width: :fixed(80), height: :percent(95), () => {
     ui.scroll_list("lines", lines.size, line => ui.label(lines[line]))
     close_on_escape(edit app)
   })

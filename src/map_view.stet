@@ -2,6 +2,7 @@
 import extra/tui { Color, Frame, Style }
 import ./app { App }
 import ./camera { Camera }
+import ./layers
 import ./palette
 import ./reach { Change }
 import ./sketch { Dot, Pen, Sketch }
@@ -28,7 +29,7 @@ pub fn draw(edit frame: Frame, app: App) {
 
 fn Scene.dot(self, corner: Size) -> Dot { @camera.dot(@app.town.corners[corner].at) }
 
-fn Scene.color(self, corner: Size) -> Color { palette.change_color(@app.survey.change_at(corner)) }
+fn Scene.color(self, corner: Size) -> Color { layers.color(@app, corner) }
 
 fn Scene.draw_route(self, edit sketch: Sketch) {
   route = @app.town.route[..]

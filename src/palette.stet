@@ -12,6 +12,9 @@ pub const pink: Color = :numbered(170)
 pub const ravine: Color = :numbered(94)
 pub const route: Color = :numbered(237)
 
+// From quick to slow, or from low to high.
+pub const bands: [Color; 5] = [blue, green, :numbered(184), :numbered(208), :numbered(160)]
+
 pub const stop_style = Style { color: amber, bold: true, reverse: true }
 pub const cursor_style = Style { color: pink, bold: true, reverse: true }
 

@@ -4,6 +4,7 @@ import extra/tui { Key, Style }
 import ./app { App }
 import ./cursor { Heading }
 import ./dialogs
+import ./layers
 import ./map_view
 import ./palette
 import ./sidebar
@@ -21,7 +22,11 @@ pub fn show(edit app: App, folder: Path) {
   })
 
   ui.row(height: :fill, () => {
-    ui.canvas((edit frame) => map_view.draw(edit frame, app))
+    ui.column(width: :fill, () => {
+      ui.styled_text(layers.legend(app), wraps: false)
+      ui.canvas((edit frame) => map_view.draw(edit frame, app))
+    })
+
     sidebar.show(app)
   })
 
@@ -86,6 +91,8 @@ fn drawing_keys(edit app: App) {
 
 fn view_keys(edit app: App) {
   if is_typed('f', "step-free") { app.toggle_step_free() }
+  if is_typed('v') { app.next_layer() }
+  if is_typed('?', "help") { app.ask(:help) }
   if is_typed('c') { app.compare() }
   if is_typed('[') { app.change_limit(-1) }
   if is_typed(']') { app.change_limit(1) }

@@ -74,7 +74,7 @@ test "a notice lasts until the next key" {
 }
 
 test "zooming halves the scale, and keeps the cursor in sight" {
-  expect screen_after("").contains("┤ 146 m") and screen_after("+").contains("┤ 73 m")
+  expect screen_after("").contains("┤ 154 m") and screen_after("+").contains("┤ 77 m")
   expect screen_after("+".repeat(40)).contains("[1]")
   expect screen_after("+--") == screen_after("")
 }
@@ -200,4 +200,30 @@ test "a proposal that no longer fits the map is refused" {
   _ = screen_after("sa\r")
   Fs.files["map/proposals/a/stops.csv"] = copy "corner\ngone\n".bytes
   expect screen_after("o\r").contains(`Can't open: stops.csv: line 2: there's no corner "gone"`)
+}
+
+test "v goes round the map's colorings, each with its legend" {
+  expect screen_after("").contains("▲ gains") and screen_after("vvv") == screen_after("")
+  expect screen_after("v").contains("■ ≤2.5 ■ ≤5 ■ ≤7.5 ■ ≤10 ■ more ■ no path")
+  expect screen_after("vv").contains("0 m ■■■■■ 20 m")
+}
+
+test "all of the help fits on a small terminal" {
+  expect screen_after("?")
+    .contains(each("erase a crossing that ends here", "from home to the bus."))
+}
+
+test "whatever is pressed, everyone is counted once, and stops stay apart on the route" (
+  choices: List<u8>,
+) {
+  var desk = Desk.new()
+  desk.press("")
+  for choice in choices.first_items(40) {
+    events = desk.session.active_events()
+    desk.session.send_event(events[choice % events.size])
+    desk.press("")
+    corners = desk.app.survey.plan.stops.map(stop => stop.corner)
+    expect desk.app.survey.tally.everyone() == 147
+    expect Set.of(corners).size == corners.size and not corners.has(hilltop)
+  }
 }
