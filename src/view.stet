@@ -15,9 +15,9 @@ const corners_per_leap = 8
 
 // `folder` is the map's, where proposals are kept.
 pub fn show(edit app: App, folder: Path) {
-  // A notice lasts until the next key.
-  ui.intercept_keys(_ => {
-    app.notice.clear()
+  // A notice lasts until the next key, unless that only redraws the screen.
+  ui.intercept_keys(event => {
+    if event is not :key(:char('l'), :ctrl) { app.notice.clear() }
     false
   })
 
