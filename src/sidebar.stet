@@ -52,7 +52,9 @@ fn corner(app: App) {
   residents = app.town.homes.sum(home => if home.corner == app.cursor { home.residents } else { 0 })
   change = app.survey.change_at(app.cursor)
   ui.panel("{here.id}, at {wording.metres(here.elevation)}", () => {
-    ui.label(app.town.street_names[app.cursor].join(" / "))
+    // Without colors, nothing else shows where the route goes.
+    bus = if app.town.route.has(app.cursor) { "(bus)" } else { "" }
+    line(app.town.street_names[app.cursor].join(" / "), bus)
     line(residents.with_noun("person", "people"), change.title, Style {
       color: change_color(change),
     })

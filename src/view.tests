@@ -227,3 +227,7 @@ test "whatever is pressed, everyone is counted once, and stops stay apart on the
     expect Set.of(corners).size == corners.size and not corners.has(hilltop)
   }
 }
+
+test "the side panel says whether the bus passes the cursor's corner" {
+  expect screen_after(right).contains("Orilla (bus)") and not screen_after(left).contains("(bus)")
+}
