@@ -93,12 +93,23 @@ fn is_shorter(walk: Walk?, other: Walk?) -> Bool {
 // walk changes, on either side of it.
 pub data Comparison { gain: Int = 0, lose: Int = 0, shorter: Int = 0, longer: Int = 0 }
 
+// Those who are within the limit by the first walks, and not by the second.
+spec fn residents_only_within(homes: [Home], first: Walks, second: Walks, limit: Minutes) -> Int {
+  residents_where(homes, home => {
+    is_within(walk_of(home, first), limit) and not is_within(walk_of(home, second), limit)
+  })
+}
+
 pub fn compare(homes: [Home], before: Walks, after: Walks, limit: Minutes) -> Comparison {
+  claim result.gain == residents_only_within(homes, after, before, limit)
+  claim result.lose == residents_only_within(homes, before, after, limit)
   claim result.gain - result.lose
     == residents_within(homes, after, limit) - residents_within(homes, before, limit)
 
   var counts = Comparison {}
   for at, home in homes {
+    invariant counts.gain == residents_only_within(homes[..at], after, before, limit)
+    invariant counts.lose == residents_only_within(homes[..at], before, after, limit)
     invariant counts.gain - counts.lose
       == residents_within(homes[..at], after, limit) - residents_within(homes[..at], before, limit)
 

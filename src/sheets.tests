@@ -89,3 +89,19 @@ test "a candidate has to be on the route, but one of today's stops needn't be" {
 test "a sheet with no heading doesn't silently lose its only row" {
   expect read_stops(read_corners(two_corners), each("Mercado,b\n", "")) fails Invalid { .. }
 }
+
+test "a damaged sheet is read or refused, and never panics" (position: u8, byte: u8) {
+  var sheets: List<Text> = [
+    two_corners,
+    "from,to,kind,length\na,b,stairs,6e1",
+    "id,residents,corners\nm,70,a b",
+  ]
+  edit sheet = sheets[each(0..3)]
+  at = position % sheet.size
+  sheet = "{sheet[..at]}{Char(byte)}{sheet[at + 1..]}"
+  _ = problem(() => {
+    var town = read_corners(sheets[0])
+    add_streets(edit town, sheets[1])
+    add_blocks(edit town, sheets[2])
+  })
+}
