@@ -49,7 +49,6 @@ pub fn tally(homes: [Home], walks: Walks, limit: Minutes) -> Tally {
 
   var counts = Tally { at_stop: List.filled(walks.stops.size, 0) }
   for at, home in homes {
-    invariant counts.at_stop.size == walks.stops.size
     invariant counts.at_stop.sum() + counts.too_far + counts.cut_off
       == homes[..at].sum(each => each.residents)
     invariant counts.at_stop.sum() == residents_within(homes[..at], walks, limit)

@@ -19,15 +19,7 @@ fn Network.new(corner_count: Size, take links: List<Link>) -> Network {
   claim result.links == old links, result.arriving.size == corner_count
 
   var arriving = List.filled(corner_count, List<Size>())
-  for number, link in links {
-    invariant arriving.size == corner_count
-    invariant every done in 0..number { arriving[links[done].to].has(done) }
-    invariant every corner, numbers in arriving {
-      every each in numbers { each < links.size and links[each].to == corner }
-    }
-
-    arriving[link.to].push(number)
-  }
+  for number, link in links { arriving[link.to].push(number) }
 
   Network { links, arriving }
 }
@@ -40,6 +32,7 @@ fn is_as_good(walk: Walk?, ms: Int, stop: Size) -> Bool {
   walk is some(known) and (known.ms < ms or (known.ms == ms and known.stop <= stop))
 }
 
+// The claims' own wording of that order, so that a slip in one doesn't change the other.
 pub spec fn is_no_worse(walk: Walk?, ms: Int, stop: Int) -> Bool {
   walk is some(known) and (known.ms < ms or (known.ms == ms and known.stop <= stop))
 }
@@ -130,7 +123,6 @@ pub fn Walks.with_stops(self, added: [Size]) -> Walks {
   var found = @from
   var frontier = Frontier { queue: Heap(), is_waiting: List.filled(found.size, false) }
   for stop in @stops.size..stops.size {
-    invariant found.size == @from.size and frontier.is_waiting.size == found.size
     invariant every done in 0..stop { is_no_worse(found[stops[done]], 0, done) }
     invariant every each in 0..found.size { is_backed(links, stops, found, each) }
     invariant every link in links { frontier.is_waiting[link.to] or is_no_shortcut(link, found) }
@@ -142,17 +134,16 @@ pub fn Walks.with_stops(self, added: [Size]) -> Walks {
   }
 
   loop {
-    invariant found.size == @from.size and frontier.is_waiting.size == found.size
-    invariant every stop in 0..stops.size { is_no_worse(found[stops[stop]], 0, stop) }
+    // Every walk so far can really be made.
     invariant every each in 0..found.size { is_backed(links, stops, found, each) }
+
+    // Only a link into the frontier can still be a shortcut, so none is once that's empty.
     invariant every link in links { frontier.is_waiting[link.to] or is_no_shortcut(link, found) }
 
     corner = frontier.take_soonest() else break
     rest = found[corner] else panic("only a corner that has a walk is in the frontier")
     for at, number in @network.arriving[corner] {
-      invariant found.size == @from.size and frontier.is_waiting.size == found.size
       invariant found[corner] == rest
-      invariant every stop in 0..stops.size { is_no_worse(found[stops[stop]], 0, stop) }
       invariant every each in 0..found.size { is_backed(links, stops, found, each) }
       invariant every other in links {
         other.to == corner or frontier.is_waiting[other.to] or is_no_shortcut(other, found)
