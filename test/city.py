@@ -52,6 +52,7 @@ def play(steps):
     keyboard, terminal = pty.openpty()
     fcntl.ioctl(terminal, termios.TIOCSWINSZ, struct.pack("4H", 40, 120, 0, 0))
     program = subprocess.Popen([os.environ["PROGRAM"], "city"], stdin=terminal, stdout=terminal)
+    os.close(terminal)
     try:
         for keys, text in steps:
             started, screen = time.monotonic(), b""
