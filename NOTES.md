@@ -17,3 +17,21 @@
 5. Adding a stop or a crossing never lengthens anyone's walk.
 6. No marked candidate brings more residents within reach than the one that's suggested.
 7. A proposal is saved whole, with its comparison, or not at all, and never replaces another.
+
+## Other rules
+- A walk of exactly the limit is within it. Times are shown rounded up, and percentages rounded down.
+- Of two stops that are equally quick, the one that's listed first gets the residents.
+- Today and the proposal are always compared in the same view, at the same limit.
+- Connections join only at the corners that they name, even if their lines cross on the map.
+- The bus route isn't itself a connection, since a bus can use a road that nobody can walk.
+- A crossing is a straight line between any two corners. Its length and slope are shown, and whether
+  it can be built is left to the planner. A footbridge is step-free, so draw one with steps as stairs.
+- New stops and candidates go on the route's corners. A sliding stop skips corners that have a stop.
+- One of today's stops that's off the route is taken to be another line's. It counts, but can't slide.
+- Candidates are ranked against the proposal as it stands, in the current view: by residents brought
+  within the limit, then by residents whose walk is shorter, then in the order they were marked. One
+  that shortens nobody's walk isn't suggested.
+- A mistake in a sheet stops the load, with its line. Nothing is guessed, so a census's `*` in place
+  of a population has to be filled in. A street's length can't be far below the straight line.
+- An opened proposal is measured against the map as it is now. Its saved comparison isn't rewritten.
+- `q` asks before it drops unsaved work. Ctrl-C doesn't.
