@@ -22,7 +22,9 @@ pub fn Bounds.around(corners: [Corner]) -> Bounds {
   Bounds { low, high, bottom, top }
 }
 
-pub type Camera { west: F64, north: F64, dots_per_cm: F64 }
+// The edges are measured from the focus, so that floats stay exact enough far from the map's
+// origin.
+pub type Camera { focus: Point, west: F64, north: F64, dots_per_cm: F64 }
 
 // At zoom 0 the whole map fits. Closer in, it centers on `focus` as far as the map's edges allow.
 pub fn Camera.new(bounds: Bounds, columns: Size, rows: Size, zoom: Zoom, focus: Point) -> Camera {
@@ -32,19 +34,20 @@ pub fn Camera.new(bounds: Bounds, columns: Size, rows: Size, zoom: Zoom, focus: 
   fit = min(width / F64(high.x - low.x + 1), height / F64(high.y - low.y + 1))
   scale = fit * F64(1 << zoom)
   Camera {
-    west: center(low.x, high.x, focus.x, width / scale) - F64(columns) / scale,
-    north: center(low.y, high.y, focus.y, height / scale) + F64(2 * rows) / scale,
+    focus,
+    west: center(low.x - focus.x, high.x - focus.x, width / scale) - F64(columns) / scale,
+    north: center(low.y - focus.y, high.y - focus.y, height / scale) + F64(2 * rows) / scale,
     dots_per_cm: scale,
   }
 }
 
-fn center(low: Int, high: Int, focus: Int, visible: F64) -> F64 {
+fn center(low: Int, high: Int, visible: F64) -> F64 {
   if visible >= F64(high - low) { return F64(low + high) / 2.0 }
-  min(max(F64(focus), F64(low) + visible / 2.0), F64(high) - visible / 2.0)
+  min(max(0.0, F64(low) + visible / 2.0), F64(high) - visible / 2.0)
 }
 
 pub fn Camera.dot(self, point: Point) -> Dot {
-  Dot { x: @dots(F64(point.x) - @west), y: @dots(@north - F64(point.y)) }
+  Dot { x: @dots(F64(point.x - @focus.x) - @west), y: @dots(@north - F64(point.y - @focus.y)) }
 }
 
 fn Camera.dots(self, centimetres: F64) -> Int {

@@ -19,3 +19,9 @@ test "north is up, east is right, and a square stays square" {
   expect camera.dot(southwest) == Dot { x: 13, y: 76 }
   expect camera.dot(northeast) == Dot { x: 86, y: 3 }
 }
+
+test "a close zoom keeps its focus far from the origin" {
+  near = Point { x: -9_999_999_957, y: 7_474_667_391 }
+  far = Point { x: -9_999_999_944, y: 7_474_667_401 }
+  expect is_on_screen(Camera.new(bounds_of([near, far]), 50, 20, 20, near).dot(near))
+}
