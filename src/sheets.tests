@@ -67,6 +67,10 @@ test "a block's residents are shared among its corners" {
   expect homes(each("m,7,b a", "m,7,b a b")) == [(1, 4), (0, 3)]
 }
 
+test "blocks that share a corner each keep their residents, however few" {
+  expect homes("m,1,a b\nn,0,b\no,6,b a") == [(0, 1), (1, 0), (1, 0), (1, 3), (0, 3)]
+}
+
 test "a block that would lose residents or count them twice is refused" {
   expect block_problem("m,7,a\nm,7,b") == "line 3: block m is listed twice"
   expect block_problem("m,7,") == "line 2: block m has no corners"

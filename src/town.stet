@@ -27,6 +27,15 @@ pub fn homes_of_block(block: Str, residents: Size, corners: [Size]) -> List<Home
   require corners.size > 0
   claim result.sum(home => home.residents) == residents
 
+  // Each of the block's corners gets one share, and no other corner gets any.
+  claim result.map(home => home.corner) == corners
+  claim every home in result { home.block == block }
+
+  // An earlier share is the same as a later one, or has one resident more.
+  claim every at, later in result {
+    every earlier in result[..at] { 0 <= earlier.residents - later.residents <= 1 }
+  }
+
   (share, extra) = (residents / corners.size, residents % corners.size)
   var homes = List<Home>()
   for at, corner in corners {
