@@ -46,6 +46,8 @@ pub type App {
   // Where on the route the last slide ended, which matters if the bus passes that corner twice.
   route_position: Int = 0,
 }
+  // Whatever the planner does, the numbers are right for the plan, view and limit beside them.
+  claim @survey.is_of(@town.value)
 
 pub fn App.new(take town: Town) -> App {
   survey = Survey.new(town, Plan.today(town), :with_stairs, usual_limit)

@@ -24,10 +24,15 @@ pub fn Plan.with_crossing(self, crossing: Way) -> Plan {
   Plan { ..self, crossings: @crossings + [crossing] }
 }
 
+// The walks lead to this plan's stops, along the town's ways and this plan's crossings.
+pub spec fn Plan.gives(self, found: Walks, town: Town, mode: Mode) -> Bool {
+  found.from.size == town.corners.size
+    and found.stops == @stops.map(stop => stop.corner)
+    and are_links_of(found.network.links, town.ways + @crossings, mode)
+}
+
 pub fn Plan.walks(self, town: Town, mode: Mode) -> Walks {
-  claim result.from.size == town.corners.size
-  claim result.stops == @stops.map(stop => stop.corner)
-  claim are_links_of(result.network.links, town.ways + @crossings, mode)
+  claim @gives(result, town, mode)
 
   links = links_of(town.ways + @crossings, mode)
   Walks.new(town.corners.size, links, @stops.map(stop => stop.corner))

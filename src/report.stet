@@ -10,8 +10,13 @@ import ./wording
 
 // A comparison always has both views, so that a gain by stairs can't hide a loss without them.
 pub type Report { town: read Town, plan: read Plan, views: [Survey; 2] }
+  claim @views[0].mode is :with_stairs and @views[1].mode is :step_free
+  claim @views[0].limit == @views[1].limit
+  claim every view in @views { view.plan == @plan and view.is_of(@town) }
 
 pub fn Report.new(town: Town, plan: Plan, limit: Minutes) -> Report {
+  claim identical(result.town, town), result.plan == plan, result.views[0].limit == limit
+
   views = [Survey.new(town, plan, :with_stairs, limit), Survey.new(town, plan, :step_free, limit)]
   Report { town, plan, views }
 }

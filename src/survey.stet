@@ -3,7 +3,7 @@ import ./plan { Plan }
 import ./reach { Change, Comparison, Minutes, Tally }
 import ./town { Town }
 import ./walks { Walks }
-import ./ways { Mode }
+import ./ways { Mode, are_links_of }
 
 // It holds what it was worked out from and can't be edited, so its numbers are never out of date.
 pub type Survey {
@@ -17,7 +17,22 @@ pub type Survey {
   pub readonly comparison: Comparison,
 }
 
+// Every walk and count follows from the town and from the survey's own plan, view and limit. Today
+// has the same view and limit as the proposal, and none of its stops or crossings.
+pub spec fn Survey.is_of(self, town: Town) -> Bool {
+  @walks_today.from.size == town.corners.size
+    and @walks_today.stops == town.stops.map(stop => stop.corner)
+    and are_links_of(@walks_today.network.links, town.ways, @mode)
+    and @plan.gives(@walks, town, @mode)
+    and @tally_today.is_of(town.homes, @walks_today, @limit)
+    and @tally.is_of(town.homes, @walks, @limit)
+    and @comparison.is_of(town.homes, @walks_today, @walks, @limit)
+}
+
 pub fn Survey.new(town: Town, plan: Plan, mode: Mode, limit: Minutes) -> Survey {
+  claim result.plan == plan, result.mode == mode, result.limit == limit
+  claim result.is_of(town)
+
   walks_today = Plan.today(town).walks(town, mode)
   walks = plan.walks(town, mode)
   tally_today = reach.tally(town.homes, walks_today, limit)
@@ -27,5 +42,7 @@ pub fn Survey.new(town: Town, plan: Plan, mode: Mode, limit: Minutes) -> Survey 
 }
 
 pub fn Survey.change_at(self, corner: Size) -> Change {
+  claim result.is_between(@walks_today.from[corner], @walks.from[corner], @limit)
+
   reach.change(@walks_today.from[corner], @walks.from[corner], @limit)
 }
