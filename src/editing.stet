@@ -126,8 +126,7 @@ pub fn App.toggle_candidate(edit self) {
 pub fn App.suggest(edit self) {
   candidates = @survey.plan.candidates[..]
   if candidates.is_empty() { return @say("Mark some candidates first, with m.") }
-  helpful = suggest.rank(candidates, @town.homes, @survey.walks, @survey.limit)
-    .filter(each => each.effect.shorter > 0)
+  helpful = suggest.shortlist(candidates, @town.homes, @survey.walks, @survey.limit)
   if helpful.is_empty() { return @say("No candidate would shorten anyone's walk.") }
   @ask(:suggestions(helpful))
 }

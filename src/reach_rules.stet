@@ -54,7 +54,7 @@ spec fn residents_only_within(homes: [Home], first: Walks, second: Walks, limit:
 }
 
 // Those who have a walk by the first, and a longer one or none by the second.
-spec fn residents_quicker(homes: [Home], first: Walks, second: Walks) -> Int {
+pub spec fn residents_quicker(homes: [Home], first: Walks, second: Walks) -> Int {
   residents_where(homes, home => not is_no_longer(walk_of(home, second), walk_of(home, first)))
 }
 
@@ -78,4 +78,23 @@ pub proof fn totals_are_right(counts: Tally, homes: [Home], walks: Walks, limit:
   require counts.is_of(homes, walks, limit)
   claim if counts.within() returns within { within == residents_within(homes, walks, limit) }
   claim if counts.everyone() returns everyone { everyone == homes.sum(home => home.residents) }
+}
+
+// Two searches with the same links and stops give the same comparison.
+pub proof fn compares_alike(
+  counts: Comparison,
+  homes: [Home],
+  before: Walks,
+  after: Walks,
+  other: Walks,
+  limit: Minutes,
+) {
+  require counts.is_of(homes, before, after, limit)
+  require other.has_same_network(after), other.stops == after.stops
+  claim counts.is_of(homes, before, other, limit)
+
+  prove every corner in 0..after.from.size { other.from[corner]?.ms == after.from[corner]?.ms } by {
+    walks.more_never_lengthens(after, other, corner)
+    walks.more_never_lengthens(other, after, corner)
+  }
 }

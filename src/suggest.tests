@@ -1,7 +1,7 @@
 import ./plan { Plan }
 import ./survey { Survey }
 import ./towns {
-  SmallCorner, SmallTown, east_foot, east_rim, hilltop, ravine_town, stops_at, west_foot,
+  SmallCorner, SmallTown, east_foot, east_rim, hilltop, ravine_town, stops_at, west_foot, west_rim,
 }
 import ./ways { Mode }
 
@@ -10,6 +10,22 @@ test "candidates are ranked by who gains, then by whose walk is shorter, then as
   candidates = stops_at([hilltop, west_foot, east_foot, east_rim])
   ranked = rank(candidates, town.homes, Plan.today(town).walks(town, :with_stairs), 5)
   expect ranked.map(each => each.stop.corner) == [east_rim, west_foot, east_foot, hilltop]
+}
+
+fn shortlisted(corners: [SmallCorner], mode: Mode = :with_stairs) -> List<Size> {
+  town = ravine_town()
+  shortlist(stops_at(corners), town.homes, Plan.today(town).walks(town, mode), 5)
+    .map(each => each.stop.corner)
+}
+
+test "a candidate is left out only if it shortens nobody's walk" {
+  expect shortlisted([west_rim, hilltop]) == [hilltop]
+  expect shortlisted([west_rim]).is_empty() and shortlisted([]).is_empty()
+}
+
+test "the view decides which candidate is best" {
+  expect shortlisted([east_foot, hilltop, west_foot]) == [east_foot, west_foot, hilltop]
+  expect shortlisted([east_foot, hilltop, west_foot], :step_free) == [hilltop, east_foot, west_foot]
 }
 
 test "a suggestion promises just what adding its stop does" (

@@ -38,3 +38,14 @@ pub proof fn more_never_lengthens(before: Walks, after: Walks, corner: Size) {
     more_never_lengthens(before, after, before.network.links[number].to)
   }
 }
+
+// The order of the links makes no difference to how long a walk takes.
+pub spec fn Walks.has_same_network(self, other: Walks) -> Bool {
+  @from.size == other.from.size
+    and (every link in @network.links { other.network.links.has(link) })
+    and every link in other.network.links { @network.links.has(link) }
+}
+
+pub spec fn Walks.adds_stop(self, before: Walks, corner: Size) -> Bool {
+  @has_same_network(before) and @stops == before.stops + [corner]
+}
