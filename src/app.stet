@@ -48,6 +48,20 @@ pub type App {
 }
   // Whatever the planner does, the numbers are right for the plan, view and limit beside them.
   claim @survey.is_of(@town.value)
+  claim every method { identical(@town, old @town) }
+  claim every pub method except [toggle_step_free] { @survey.mode == old @survey.mode }
+  claim every pub method except [change_limit] { @survey.limit == old @survey.limit }
+
+  // Only these can lengthen a walk, so adding a stop or a crossing can't.
+  claim every pub method except [
+    toggle_step_free,
+    slide_stop,
+    remove_stop,
+    erase_crossing,
+    undo,
+    reset,
+    open,
+  ] { @survey.is_no_worse_than(old @survey.value) }
 
 pub fn App.new(take town: Town) -> App {
   survey = Survey.new(town, Plan.today(town), :with_stairs, usual_limit)
@@ -60,15 +74,27 @@ pub fn App.new(take town: Town) -> App {
 }
 
 fn App.measure(edit self, plan: Plan, mode: Mode, limit: Minutes) {
+  claim @survey.plan == plan, @survey.mode == mode, @survey.limit == limit
+  claim if plan.includes(old @survey.plan) and mode == old @survey.mode {
+    @survey.is_no_worse_than(old @survey.value)
+  } by {
+    survey.adding_never_lengthens(@town.value, old @survey.value, @survey.value)
+  }
+
   @survey = Frozen.of(Survey.new(@town.value, plan, mode, limit))
 }
 
 pub fn App.toggle_step_free(edit self) {
+  claim @survey.mode != old @survey.mode, @survey.plan == old @survey.plan
+
   mode: Mode = if @survey.mode is :step_free { :with_stairs } else { :step_free }
   @measure(copy @survey.plan, mode, @survey.limit)
 }
 
 pub fn App.change_limit(edit self, minutes: Int) {
+  claim if old @survey.limit + minutes >= 1 { @survey.limit == old @survey.limit + minutes }
+  claim @survey.plan == old @survey.plan
+
   limit = Minutes.of(@survey.limit + minutes) else return
   @measure(copy @survey.plan, @survey.mode, limit)
 }

@@ -123,7 +123,21 @@ pub fn App.toggle_candidate(edit self) {
   @adopt(plan, "Marked as a candidate.")
 }
 
+spec fn App.suggested(self) -> [Suggestion] {
+  if @dialog is some(:suggestions(listed)) { listed } else { [] }
+}
+
 pub fn App.suggest(edit self) {
+  claim if old @dialog is none {
+    suggest.is_shortlist(
+      @suggested(),
+      @survey.plan.candidates,
+      @town.homes,
+      @survey.walks,
+      @survey.limit,
+    )
+  }
+
   candidates = @survey.plan.candidates[..]
   if candidates.is_empty() { return @say("Mark some candidates first, with m.") }
   helpful = suggest.shortlist(candidates, @town.homes, @survey.walks, @survey.limit)

@@ -56,7 +56,7 @@ pub proof fn step_free_walks_have_no_stairs(town: Town, plan: Plan, corner: Size
 }
 
 // The plan keeps all of the other's stops and crossings.
-spec fn Plan.includes(self, other: Plan) -> Bool {
+pub spec fn Plan.includes(self, other: Plan) -> Bool {
   (every stop in other.stops { @stops.has(stop) })
     and every crossing in other.crossings { @crossings.has(crossing) }
 }

@@ -2,7 +2,7 @@
 import ./plan { Plan }
 import ./reach { Change, Comparison, Minutes, Tally }
 import ./town { Town }
-import ./walks { Walks }
+import ./walks { Walks, is_no_longer }
 import ./ways { Mode, are_links_of }
 
 // It holds what it was worked out from and can't be edited, so its numbers are never out of date.
@@ -45,4 +45,22 @@ pub fn Survey.change_at(self, corner: Size) -> Change {
   claim result.is_between(@walks_today.from[corner], @walks.from[corner], @limit)
 
   reach.change(@walks_today.from[corner], @walks.from[corner], @limit)
+}
+
+// Everyone who had a walk by the other's plan has one by this plan, which takes no longer.
+pub spec fn Survey.is_no_worse_than(self, other: Survey) -> Bool {
+  @walks.from.size == other.walks.from.size
+    and every corner, walk in @walks.from { is_no_longer(walk, other.walks.from[corner]) }
+}
+
+pub proof fn adding_never_lengthens(town: Town, before: Survey, after: Survey) {
+  require before.is_of(town), after.is_of(town)
+  require after.plan.includes(before.plan), after.mode == before.mode
+  claim after.is_no_worse_than(before)
+
+  prove every corner in 0..town.corners.size {
+    is_no_longer(after.walks.from[corner], before.walks.from[corner])
+  } by {
+    walks.more_never_lengthens(before.walks, after.walks, corner)
+  }
 }
