@@ -33,5 +33,6 @@
   that shortens nobody's walk isn't suggested.
 - A mistake in a sheet stops the load, with its line. Nothing is guessed, so a census's `*` in place
   of a population has to be filled in. A street's length can't be far below the straight line.
-- An opened proposal is measured against the map as it is now. Its saved comparison isn't rewritten.
+- An opened proposal is measured against the map as it is now. That includes its crossings, whose
+  lengths in crossings.csv are only a record. Its saved comparison isn't rewritten.
 - `q` asks before it drops unsaved work. Ctrl-C doesn't.

@@ -166,9 +166,10 @@ pub fn write_stops(town: Town, stops: [Stop]) -> Text {
   sheet.take_text()
 }
 
+// A saved length is left out, since the map's corners may have been corrected since then.
 pub fn read_crossings(town: Town, text: Str) -> List<Way> {
   var crossings = List<Way>()
-  each_row<WayRow>(text, row => crossings.push(way_of(town, row)))
+  each_row<WayRow>(text, row => crossings.push(way_of(town, WayRow { ..row, length: none })))
   crossings
 }
 

@@ -4,7 +4,7 @@ import tasks
 import unix { FakeProcess }
 import ./town { Stop }
 import ./ways { Kind, Way }
-import ./towns { east_rim, ravine_town, stops_at, west_foot }
+import ./towns { east_rim, ravine_town, stops_at, west_foot, west_rim }
 
 with Fs, Disk, FileInfo, FileControl = FakeDisk.new(), Process = FakeProcess.new()
 
@@ -51,6 +51,15 @@ test "whatever fails, a proposal is whole or missing, and whole if its save succ
   Disk.restart(Sim.below(9))
   expect saved_files("a") == saved_files("whole")
     or (saved_files("a").is_empty() and not has_succeeded)
+}
+
+test "an opened crossing is the straight line between its corners as they are now" {
+  var town = ravine_town()
+  bridge = Way.straight(town.corners, west_rim, east_rim, :footbridge)
+  save_proposal("map", "a", town, Plan.today(town).with_crossing(bridge), 5)
+  width = each(20_00, 51_00, 90_00)
+  town.corners[east_rim].at.x = width
+  expect load_proposal("map", "a", town).crossings == [Way { ..bridge, length: width }]
 }
 
 type RouteCorner = Size where it < 4
