@@ -5,6 +5,8 @@ import ./town { Stop }
 import ./wording
 
 fn App.adopt(edit self, plan: Plan, take notice: Text) {
+  claim @survey.plan == plan
+
   @earlier.push(Frozen.of(@survey.plan))
   @measure(plan, @survey.mode, @survey.limit)
   @say(notice)
@@ -42,10 +44,22 @@ fn App.stop_here(self) -> Stop {
   ) else Stop { name: "New {@town.corners[@cursor].id}", corner: @cursor }
 }
 
-pub fn App.add_stop(edit self) {
-  if @survey.plan.stop_at(@cursor) is not none { return @say("There's already a stop here.") }
-  if not @town.route.has(@cursor) { return @say("The bus doesn't pass this corner.") }
-  stop = @stop_here()
+pub fn App.add_stop(edit self) { @place_stop(@stop_here()) }
+
+spec fn App.has_room_for(self, stop: Stop) -> Bool {
+  @town.route.has(stop.corner) and every other in @survey.plan.stops { other.corner != stop.corner }
+}
+
+fn App.place_stop(edit self, stop: Stop) {
+  claim if (old self).has_room_for(stop) {
+    @survey.plan.stops == old @survey.plan.stops + [stop]
+      and @survey.plan.crossings == old @survey.plan.crossings
+  } else {
+    @survey.plan == old @survey.plan
+  }
+
+  if @survey.plan.stop_at(stop.corner) is not none { return @say("There's already a stop here.") }
+  if not @town.route.has(stop.corner) { return @say("The bus doesn't pass this corner.") }
   @adopt(@survey.plan.with_stop(stop), "Added {stop.name}.")
 }
 
@@ -146,6 +160,13 @@ pub fn App.suggest(edit self) {
 }
 
 pub fn App.accept(edit self, suggestion: Suggestion) {
+  // These are the walks that a suggestion's effect speaks of, so it does just what it promised.
+  claim if (old self).has_room_for(suggestion.stop) {
+    @survey.walks.adds_stop(old @survey.walks, suggestion.stop.corner)
+  } by {
+    survey.stops_keep_the_network(@town.value, old @survey.value, @survey.value)
+  }
+
   (@dialog, @cursor) = (none, suggestion.stop.corner)
-  @add_stop()
+  @place_stop(suggestion.stop)
 }

@@ -64,3 +64,9 @@ pub proof fn adding_never_lengthens(town: Town, before: Survey, after: Survey) {
     walks.more_never_lengthens(before.walks, after.walks, corner)
   }
 }
+
+pub proof fn stops_keep_the_network(town: Town, before: Survey, after: Survey) {
+  require before.is_of(town), after.is_of(town)
+  require after.plan.crossings == before.plan.crossings, after.mode == before.mode
+  claim after.walks.has_same_network(before.walks)
+}

@@ -1,7 +1,7 @@
 // A Session runs the view with no terminal.
 import system { FakeDisk }
 import unix { FakeProcess }
-import ./town { Town }
+import ./town { Stop, Town }
 import ./towns { east_foot, east_rim, hilltop, ravine_town, stops_at, west_foot, west_rim }
 
 with Fs, Disk, FileInfo, FileControl = FakeDisk.new(), Process = FakeProcess.new()
@@ -149,6 +149,12 @@ test "the best marked candidate is suggested, and Enter adds it" {
   expect screen_after("{marks}g").contains("New east_rim +40 40")
   expect stops_after("{marks}g\r") == [west_rim, east_rim]
   expect stops_after("{marks}g{down}\r") == [west_rim, west_foot]
+}
+
+test "Enter adds the candidate that was chosen, even if another is on its corner" {
+  candidates = ["Norte", "Sur"].map(name => Stop { name, corner: east_rim })
+  var desk = Desk.new(Town { ..ravine_town(), candidates })
+  expect desk.press("g{down}\r").contains("Added Sur.")
 }
 
 test "nothing is suggested if no candidate would help the proposal" {
