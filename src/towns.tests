@@ -55,6 +55,8 @@ pub fn SmallTown.build(self) -> Town {
 
   Town {
     corners,
+    corner_numbers: Map.of_pairs(List.filled_by(small_size, n => ("{n}", Size(n)))),
+    street_names: List.filled(small_size, List<Text>()),
     ways: @ways.map(((from, to, kind)) => Way.straight(corners, from, to, kind)),
     homes: @homes.map(((corner, residents)) => Home { block: "", corner, residents }),
     stops: stops_at(@stops.first_items(2)),

@@ -1,8 +1,15 @@
 // A Session runs the view with no terminal.
 import system { FakeDisk }
 import unix { FakeProcess }
+import ./model { Model }
+import ./plan { Plan }
+import ./reach { Tally }
+import ./survey { Survey }
 import ./town { Stop, Town }
-import ./towns { east_foot, east_rim, hilltop, ravine_town, stops_at, west_foot, west_rim }
+import ./towns {
+  SmallCorner, SmallTown, east_foot, east_rim, hilltop, ravine_town, stops_at, west_foot, west_rim,
+}
+import ./ways { Kind, Way }
 
 with Fs, Disk, FileInfo, FileControl = FakeDisk.new(), Process = FakeProcess.new()
 
@@ -219,15 +226,86 @@ test "all of the help fits on a small terminal" {
     .contains(each("erase a crossing that ends here", "from home to the bus."))
 }
 
-test "whatever is pressed, everyone is counted once, and stops stay apart on the route" (
+fn share_text(tally: Tally) -> Text {
+  within = tally.at_stop.sum()
+  "{within.with_commas()} {wording.percent(within, within + tally.too_far + tally.cut_off)}"
+}
+
+fn walk_text(model: Model, corner: Size) -> Text {
+  (ms, stop) = model.walks().get(corner) else return "no path"
+  seconds = (ms + 999) / 1000
+  name = model.plan.stops[stop].name
+  fitted = if name.size > 11 { "{name[..10]}…" } else { "{name}" }
+  "{seconds / 60}:{(seconds % 60).zero_pad(2)} {fitted}"
+}
+
+fn expect_side_panel(screen: Str, model: Model, corner: Size) {
+  (today, tally) = (model.today(), model.tally())
+  change = model.against(today)
+  expect screen.contains(" {model.mode.title}, {model.limit} min ")
+  expect screen.contains("│Today {share_text(today.tally())}│")
+  expect screen.contains("│Proposal {share_text(tally)}│")
+  expect screen.contains("Gain {wording.signed(change.gain)}│")
+  expect screen.contains("Lose {wording.signed(-change.lose)}│")
+  expect screen.contains("│No path to a stop {tally.cut_off.with_commas()}│")
+  expect screen.contains("│Today {walk_text(today, corner)}")
+  expect screen.contains("│Proposal {walk_text(model, corner)}")
+  for number, stop in model.plan.stops {
+    expect screen.contains("│{number + 1} {stop.name} {tally.at_stop[number].with_commas()}│")
+  }
+}
+
+// In the step-free view, the model's usable ways have no stairs.
+fn expect_walks(survey: Survey, model: Model) {
+  (quickest, usable) = (model.walks(), model.usable_ways())
+  for corner, walk in survey.walks.from {
+    expect walk.map(found => (found.ms, found.stop)) == quickest.get(corner)
+    for step in survey.walks.path(corner) {
+      expect usable.any(
+        way => way.kind == step.kind and way.ends_at(step.from) and way.ends_at(step.to)
+      )
+    }
+  }
+}
+
+fn expect_no_longer(before: Survey, after: Survey) {
+  for corner, walk in before.walks.from {
+    was = walk else continue
+    expect after.walks.from[corner] is some(now) and now.ms <= was.ms
+  }
+}
+
+test "whatever is pressed, the numbers match the model, and stops stay apart on the route" (
   choices: List<u8>,
 ) {
-  var desk = Desk.new()
-  desk.press("")
+  var desk = Desk.new(), is_step_free = false, limit = 5
   for choice in choices.first_items(40) {
-    events = desk.session.active_events()
-    desk.session.send_event(events[choice % events.size])
+    // A session that has quit would ignore the rest of the keys.
+    if desk.session.has_quit() { desk.session = ui.Session.new((80, 24)) }
     desk.press("")
+    events = desk.session.active_events()
+    (event, before) = (events[choice % events.size], desk.app)
+    if before.dialog is none and event is :key(:char(key), _) {
+      if key == 'f' { is_step_free = not is_step_free }
+      if key == ']' { limit += 1 }
+      if key == '[' { limit = max(limit - 1, 1) }
+    }
+
+    desk.session.send_event(event)
+    screen = desk.press("")
+    model = Model {
+      town: ravine_town(),
+      plan: desk.app.survey.plan,
+      mode: if is_step_free { :step_free } else { :with_stairs },
+      limit,
+    }
+
+    expect_walks(desk.app.survey.value, model)
+    if desk.app.dialog is none { expect_side_panel(screen, model, desk.app.cursor) }
+    if event is :key(:char('a') | :enter, _) and before.dialog is not some(:open(_)) {
+      expect_no_longer(before.survey.value, desk.app.survey.value)
+    }
+
     corners = desk.app.survey.plan.stops.map(stop => stop.corner)
     expect desk.app.survey.tally.everyone() == 147
     expect Set.of(corners).size == corners.size and not corners.has(hilltop)
@@ -236,4 +314,179 @@ test "whatever is pressed, everyone is counted once, and stops stay apart on the
 
 test "the side panel says whether the bus passes the cursor's corner" {
   expect screen_after(right).contains("Orilla (bus)") and not screen_after(left).contains("(bus)")
+}
+
+// Single keys seldom add up to a finished crossing or an accepted suggestion, so these are whole.
+type Action =
+  | add(SmallCorner)
+  | remove(SmallCorner)
+  | slide(SmallCorner, is_forward: Bool)
+  | draw(SmallCorner, SmallCorner, is_stairs: Bool)
+  | erase(SmallCorner)
+  | mark(SmallCorner)
+  | accept(row: u8)
+  | switch_view
+  | change_limit(is_longer: Bool)
+  | undo
+  | reset
+
+// The bus passes corners 0 to 4 of a small town, in that order.
+const small_route: List<Size> = [0, 1, 2, 3, 4]
+
+// A desk, and what should be on it.
+type Trial { desk: Desk, model: Model, earlier: List<Plan> = [] }
+
+fn Trial.keys_for(self, action: Action) -> Text {
+  match action {
+    :add(corner) => "/{corner}\ra"
+    :remove(corner) => "/{corner}\rx"
+    :slide(corner, is_forward) => "/{corner}\r{if is_forward { "." } else { "," }}"
+    :draw(from, to, is_stairs) => "/{from}\r{if is_stairs { "t" } else { "b" }}/{to}\r\r{escape}"
+    :erase(corner) => "/{corner}\re"
+    :mark(corner) => "/{corner}\rm"
+    :accept(row) => {
+      rows = @model.suggestions().size
+      if rows == 0 { "g" } else { "g{down.repeat(row % rows)}\r" }
+    }
+    :switch_view => "f"
+    :change_limit(is_longer) => if is_longer { "]" } else { "[" }
+    :undo => "u"
+    :reset => "r"
+  }
+}
+
+// The plan after an edit, or none if the edit should be refused.
+fn Trial.edited(self, action: Action) -> Plan? {
+  var plan = @model.plan
+  taken = plan.stops.map(stop => stop.corner)
+  match action {
+    :add(corner) => {
+      if taken.has(corner) or not small_route.has(corner) { return none }
+      plan.stops.append(stops_at([corner]))
+    }
+    :remove(corner) => _ = plan.stops.remove(try taken.find(corner))
+    :slide(corner, is_forward) => {
+      if not small_route.has(corner) { return none }
+      free = small_route.filter(other => not taken.has(other) and (other > corner) == is_forward)
+      next = try if is_forward { free.min() } else { free.max() }
+      plan.stops[try taken.find(corner)].corner = next
+    }
+    :draw(from, to, is_stairs) => {
+      kind: Kind = if is_stairs { :stairs } else { :footbridge }
+      forth = Way.straight(@model.town.corners, from, to, kind)
+      back = Way.straight(@model.town.corners, to, from, kind)
+      if from == to or plan.crossings.has(forth) or plan.crossings.has(back) { return none }
+      plan.crossings.push(forth)
+    }
+    :erase(corner) => {
+      _ = plan.crossings.remove(try plan.crossings.find_last_where(way => way.ends_at(corner)))
+    }
+    :mark(corner) => {
+      if not small_route.has(corner) { return none }
+      plan.candidates.retain(stop => stop.corner != corner)
+      if plan == @model.plan { plan.candidates.append(stops_at([corner])) }
+    }
+    :accept(row) => {
+      listed = @model.suggestions()
+      if listed.is_empty() { return none }
+      plan.stops.push(listed[row % listed.size].stop)
+    }
+    :reset => plan = Plan { stops: @model.town.stops, candidates: @model.town.candidates }
+    :switch_view | :change_limit(_) | :undo => return none
+  }
+
+  plan
+}
+
+// Does the action to both the desk and the model, and returns the screen.
+fn Trial.perform(edit self, action: Action) -> Text {
+  screen = @desk.press(@keys_for(action))
+  match action {
+    :switch_view => @model.mode = if @model.mode is :step_free { :with_stairs } else { :step_free }
+    :change_limit(is_longer) => @model.limit = max(@model.limit + if is_longer { 1 } else { -1 }, 1)
+    :undo => if @earlier.pop() is some(plan) { @model.plan = plan }
+    else => if @edited(action) is some(plan) { @earlier.push(replace(edit @model.plan, plan)) }
+  }
+
+  screen
+}
+
+// Every corner of the route is a candidate. The limit is two minutes, so that some walks are beyond
+// it.
+fn Trial.new(small: SmallTown) -> Trial {
+  town = Town { ..small.build(), route: small_route, candidates: stops_at([3, 1, 4, 0, 2]) }
+  var desk = Desk.new(town)
+  desk.press("[[[")
+  Trial { desk, model: Model { town, plan: Plan.today(town), mode: :with_stairs, limit: 2 } }
+}
+
+fn expect_suggestions(screen: Str, model: Model) {
+  listed = model.suggestions()
+  expect screen.contains("Best next stop") == not listed.is_empty()
+  var rest = screen
+  for each in listed {
+    row = "{each.stop.name} {wording.signed(each.effect.gain)} {each.effect.shorter.with_commas()} "
+    expect rest.contains(row)
+    rest = rest.cut_text(row).1 else ""
+  }
+}
+
+fn expect_comparison(text: Str, model: Model) {
+  rows = text.lines().map(line => line.words().list().join(" "))
+  views = [Model { ..model, mode: :with_stairs }, Model { ..model, mode: :step_free }]
+  (today, proposal) = (views.map(view => view.today().tally()), views.map(view => view.tally()))
+  changes = views.map(view => view.against(view.today()))
+  var expected: List<(Text, List<Text>)> = [
+    ("Residents within {model.limit} min", ["With stairs", "Step-free"]),
+    ("Today", today.map(share_text)),
+    ("Proposal", proposal.map(share_text)),
+    ("Gain the bus", changes.map(change => wording.signed(change.gain))),
+    ("Lose the bus", changes.map(change => wording.signed(-change.lose))),
+    ("Of all", [model.town.homes.sum(home => home.residents).with_commas(), "residents"]),
+    ("Walk less", changes.map(change => change.shorter.with_commas())),
+    ("Walk more", changes.map(change => change.longer.with_commas())),
+    ("No path today", today.map(tally => tally.cut_off.with_commas())),
+    ("No path in the proposal", proposal.map(tally => tally.cut_off.with_commas())),
+  ]
+  for (title, stops, tallies) in [
+    ("Today's", model.town.stops, today),
+    ("Proposed", model.plan.stops, proposal),
+  ] {
+    expected.push((title, ["stops"]))
+    for number, stop in stops {
+      expected.push(
+        ("{stop.name} ({stop.corner})", tallies.map(tally => tally.at_stop[number].with_commas()))
+      )
+    }
+  }
+
+  expect rows.filter(row => not row.is_empty()).first_items(expected.size)
+    == expected.map(((title, cells)) => "{title} {cells.join(" ")}")
+}
+
+test "on any small town, what's shown, suggested and saved follows the planner's actions" (
+  small: SmallTown,
+  actions: [Action; 12],
+) {
+  run_as_written()  // Failed saves are storage.tests' job.
+  var trial = Trial.new(small)
+  for action in actions {
+    before = trial.desk.app.survey
+    screen = trial.perform(action)
+    after = trial.desk.app.survey
+    expect after.plan == trial.model.plan
+    expect_walks(after.value, trial.model)
+    expect_side_panel(screen, trial.model, trial.desk.app.cursor)
+    if action is :add(_) | :draw(_, _, _) | :accept(_) {
+      expect_no_longer(before.value, after.value)
+    }
+  }
+
+  expect_suggestions(trial.desk.press("g"), trial.model)
+  trial.desk.press("{escape}sa\rc")
+  some(:comparison(shown)) = trial.desk.app.dialog else panic("c opens the comparison")
+  expect_comparison(shown, trial.model)
+  expect Fs.files["map/proposals/a/comparison.txt"] == shown
+  trial.desk.press("{escape}ro\r")
+  expect trial.desk.app.survey.plan == trial.model.plan
 }
