@@ -39,7 +39,7 @@ test "a name can't lead out of the proposals' folder, or hide in it" {
 
 test "of two planners who save under one name at once, one succeeds" {
   corners = [east_rim, west_foot]
-  saved = tasks.map(corners, corner => save_stop_at(corner))
+  saved = simulate(only: [], () => tasks.map(corners, corner => save_stop_at(corner)))
   expect saved[0] != saved[1]
   expect save_stop_at(corners[if saved[0] { 0 } else { 1 }], "winner")
   expect saved_files("a") == saved_files("winner")
@@ -51,6 +51,22 @@ test "whatever fails, a proposal is whole or missing, and whole if its save succ
   Disk.restart(Sim.below(9))
   expect saved_files("a") == saved_files("whole")
     or (saved_files("a").is_empty() and not has_succeeded)
+
+  // What an unfinished save leaves behind isn't offered as a proposal, and doesn't block its name.
+  if saved_files("a").is_empty() {
+    expect proposal_names("map") == ["whole"]
+    expect save_stop_at(east_rim) and saved_files("a") == saved_files("whole")
+  }
+
+  expect proposal_names("map") == ["a", "whole"]
+}
+
+test "whatever fails, a proposal that's already saved stays as it is" {
+  expect save_stop_at(east_rim)
+  first = saved_files("a")
+  has_succeeded = simulate(() => sim.with_crashes(() => save_stop_at(west_foot)))
+  Disk.restart(Sim.below(9))
+  expect not has_succeeded and saved_files("a") == first
 }
 
 test "an opened crossing is the straight line between its corners as they are now" {
