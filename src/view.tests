@@ -58,6 +58,15 @@ test "the map shows who's within reach, and crosses out stairs in the step-free 
   expect screen_after("f").contains("×") and not screen_after("f").contains("≡")
 }
 
+// The legend and the side panel always have these symbols, so this looks only at the map's top row:
+// the hilltop, the west rim and the east rim.
+test "each home on the map has the symbol of its own change" {
+  expect screen_after("").contains("●≡≡[1] ○")
+  expect screen_after("f").contains("○××[1] ○")
+  expect screen_after("x").contains("▼≡≡[▼] ○")
+  expect screen_after("b{right}\r").contains("●≡≡≡1#[▲]")
+}
+
 test "a screen of any size can be drawn" (columns: u8, rows: u8) {
   var desk = Desk.new()
   desk.session.resize((Int(columns), Int(rows) / 4))

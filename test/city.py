@@ -1,6 +1,6 @@
 #!/usr/bin/env python3
 """Types into the built program, $PROGRAM, on a city of 90,000 corners, and checks every walk that
-it saves against a separate search that's written from README.md."""
+it saves against a separate search that's written from README.md, and the totals against those."""
 import contextlib
 import csv
 import fcntl
@@ -9,12 +9,14 @@ import math
 import os
 import pty
 import random
+import re
 import select
 import struct
 import subprocess
 import termios
 import time
 
+LIMIT = 5 * 60
 SIDE = 300
 RIM = SIDE // 2  # The bus runs along this column, and a ravine lies just east of it.
 
@@ -131,3 +133,30 @@ for view in ["with_stairs", "step_free"]:
         for row in rows:
             saved = (row[f"stop_{when}"], row[f"seconds_{when}"])
             assert saved == expected.get(row["corner"], ("", "")), row
+
+
+def seconds(row, when):
+    return int(row[f"seconds_{when}"]) if row[f"seconds_{when}"] else math.inf
+
+
+# Whom each of the summary's totals counts, by their seconds today and in the proposal. Every walk in
+# this city takes a whole number of seconds, so rounding hides no change.
+TOTALS = {
+    "Today": lambda was, now: was <= LIMIT,
+    "Proposal": lambda was, now: now <= LIMIT,
+    "Gain the bus": lambda was, now: now <= LIMIT < was,
+    "Lose the bus": lambda was, now: was <= LIMIT < now,
+    "Walk less": lambda was, now: now < was,
+    "Walk more": lambda was, now: was < now,
+    "No path today": lambda was, now: was == math.inf,
+    "No path in the proposal": lambda was, now: now == math.inf,
+}
+with open("city/proposals/plan/comparison.txt", encoding="utf-8") as file:
+    summary = re.sub(r"\d+%|,", "", file.read())
+for title, is_counted in TOTALS.items():
+    totals = {"with_stairs": 0, "step_free": 0}
+    for row in comparison:
+        if is_counted(seconds(row, "today"), seconds(row, "proposed")):
+            totals[row["view"]] += int(row["residents"])
+    line = re.search(rf"^  {title}  .*", summary, re.MULTILINE)[0]
+    assert [int(count) for count in re.findall(r"\d+", line)] == list(totals.values()), line
