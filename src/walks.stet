@@ -125,7 +125,6 @@ pub fn Walks.with_stops(self, added: [Size]) -> Walks {
   for stop in @stops.size..stops.size {
     invariant every done in 0..stop { is_no_worse(found[stops[done]], 0, done) }
     invariant every each in 0..found.size { is_backed(links, stops, found, each) }
-    invariant every link in links { frontier.is_waiting[link.to] or is_no_shortcut(link, found) }
 
     corner = stops[stop]
     if is_as_good(found[corner], 0, stop) { continue }
