@@ -13,13 +13,13 @@ pub fn Plan.stop_at(self, corner: Size) -> Size? {
 }
 
 pub fn Plan.with_stop(self, stop: Stop) -> Plan {
-  claim result.includes(self)
+  claim result.includes(self), result.stops.has(stop)
 
   Plan { ..self, stops: @stops + [stop] }
 }
 
 pub fn Plan.with_crossing(self, crossing: Way) -> Plan {
-  claim result.includes(self)
+  claim result.includes(self), result.crossings.has(crossing)
 
   Plan { ..self, crossings: @crossings + [crossing] }
 }
