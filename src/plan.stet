@@ -9,11 +9,13 @@ pub data Plan { stops: List<Stop>, crossings: List<Way> = [], candidates: List<S
 pub fn Plan.today(town: Town) -> Plan { Plan { stops: town.stops, candidates: town.candidates } }
 
 pub fn Plan.stop_at(self, corner: Size) -> Size? {
+  claim (result is none) == every stop in @stops { stop.corner != corner }
+
   @stops.find_where(stop => stop.corner == corner)
 }
 
 pub fn Plan.with_stop(self, stop: Stop) -> Plan {
-  claim result.includes(self), result.stops.has(stop)
+  claim result.includes(self), result.stops == @stops + [stop], result.crossings == @crossings
 
   Plan { ..self, stops: @stops + [stop] }
 }
