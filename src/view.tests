@@ -224,6 +224,14 @@ test "a proposal that no longer fits the map is refused" {
   expect screen_after("o\r").contains(`Can't open: stops.csv: line 2: there's no corner "gone"`)
 }
 
+test "a proposal is refused if the bus no longer passes its new stop" {
+  _ = screen_after("{right}asa\r")
+  var desk = Desk.new(Town { ..ravine_town(), route: [west_rim, west_foot] })
+  screen = desk.press("o\r")
+  expect screen.contains("Gain 0")
+  expect screen.contains("Can't open: no bus passes New east_rim, at corner east_rim.")
+}
+
 test "v goes round the map's colorings, each with its legend" {
   expect screen_after("").contains("▲ gains") and screen_after("vvv") == screen_after("")
   expect screen_after("v").contains("■ ≤2.5 ■ ≤5 ■ ≤7.5 ■ ≤10 ■ more ■ no path")
