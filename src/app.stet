@@ -52,6 +52,10 @@ pub type App {
   claim every pub method except [toggle_step_free] { @survey.mode == old @survey.mode }
   claim every pub method except [change_limit] { @survey.limit == old @survey.limit }
 
+  // Nobody is counted at a stop that no bus passes, even after an undo.
+  claim @survey.plan.has_bus_at_every_stop(@town.value)
+  claim every plan in @earlier { plan.has_bus_at_every_stop(@town.value) }
+
   // Only these can lengthen a walk, so adding a stop or a crossing can't.
   claim every pub method except [
     toggle_step_free,
@@ -74,6 +78,7 @@ pub fn App.new(take town: Town) -> App {
 }
 
 fn App.measure(edit self, plan: Plan, mode: Mode, limit: Minutes) {
+  proved require plan.has_bus_at_every_stop(@town.value)
   claim @survey.plan == plan, @survey.mode == mode, @survey.limit == limit
   claim if plan.includes(old @survey.plan) and mode == old @survey.mode {
     @survey.is_no_worse_than(old @survey.value)

@@ -5,6 +5,7 @@ import ./town { Stop }
 import ./wording
 
 fn App.adopt(edit self, plan: Plan, take notice: Text) {
+  proved require plan.has_bus_at_every_stop(@town.value)
   claim @survey.plan == plan
 
   @earlier.push(Frozen.of(@survey.plan))

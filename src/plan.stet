@@ -26,6 +26,13 @@ pub fn Plan.with_crossing(self, crossing: Way) -> Plan {
   Plan { ..self, crossings: @crossings + [crossing] }
 }
 
+// Each stop is on the route, or where a bus stops today, which may be another line's.
+pub spec fn Plan.has_bus_at_every_stop(self, town: Town) -> Bool {
+  every stop in @stops {
+    town.route.has(stop.corner) or any today in town.stops { today.corner == stop.corner }
+  }
+}
+
 // The walks lead to this plan's stops, along the town's ways and this plan's crossings.
 pub spec fn Plan.gives(self, found: Walks, town: Town, mode: Mode) -> Bool {
   found.from.size == town.corners.size
