@@ -17,6 +17,7 @@
 5. Adding a stop or a crossing never lengthens anyone's walk.
 6. No marked candidate brings more residents within reach than the one that's suggested.
 7. A proposal is saved whole, with its comparison, or not at all, and never replaces another.
+8. Nobody is counted at a stop that no bus passes.
 
 ## Other rules
 - A walk of exactly the limit is within it. Times are shown rounded up, and percentages rounded down.
@@ -35,4 +36,6 @@
   of a population has to be filled in. A street's length can't be far below the straight line.
 - An opened proposal is measured against the map as it is now. That includes its crossings, whose
   lengths in crossings.csv are only a record. Its saved comparison isn't rewritten.
+- A proposal isn't opened if it no longer fits the map: if a corner is gone, a candidate is off the
+  route, or a stop is neither on the route nor where one of today's is. Correct its sheets first.
 - `q` asks before it drops unsaved work. Ctrl-C doesn't.

@@ -21,7 +21,19 @@ pub fn App.undo(edit self) {
 
 pub fn App.reset(edit self) { @adopt(Plan.today(@town.value), "Back to today's stops.") }
 
+// The route, or another line's stops, may have changed since the plan was saved.
 pub fn App.open(edit self, name: Str, plan: Plan) {
+  claim if plan.has_bus_at_every_stop(@town.value) {
+    @survey.plan == plan
+  } else {
+    @survey.plan == old @survey.plan
+  }
+
+  if plan.stops.first_where(stop => not @town.has_bus_at(stop.corner)) is some(stranded) {
+    corner = @town.corners[stranded.corner].id
+    return @say("Can't open: no bus passes {stranded.name}, at corner {corner}.")
+  }
+
   (@dialog, @last_saved) = (none, Frozen.of(plan))
   @adopt(plan, "Opened {name}. To get back what you had, press u.")
 }

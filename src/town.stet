@@ -22,6 +22,10 @@ pub data Town {
   ravines: Map<Text, List<Point>> = Map(),
 }
 
+pub fn Town.has_bus_at(self, corner: Size) -> Bool {
+  @route.has(corner) or @stops.any(stop => stop.corner == corner)
+}
+
 // Shares a block's residents evenly among its corners. Any left over go to the first ones.
 pub fn homes_of_block(block: Str, residents: Size, corners: [Size]) -> List<Home> {
   require corners.size > 0

@@ -232,6 +232,12 @@ test "a proposal is refused if the bus no longer passes its new stop" {
   expect screen.contains("Can't open: no bus passes New east_rim, at corner east_rim.")
 }
 
+test "a proposal opens with another line's stop, unless that has closed" {
+  town = Town { ..ravine_town(), stops: stops_at([hilltop]) }
+  _ = stops_after("/east_rim\rasa\r", town)
+  expect stops_after("o\r", town) == [hilltop, east_rim] and stops_after("o\r") == [west_rim]
+}
+
 test "v goes round the map's colorings, each with its legend" {
   expect screen_after("").contains("▲ gains") and screen_after("vvv") == screen_after("")
   expect screen_after("v").contains("■ ≤2.5 ■ ≤5 ■ ≤7.5 ■ ≤10 ■ more ■ no path")
