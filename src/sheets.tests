@@ -42,6 +42,11 @@ test "corners that make no sense are refused" {
   expect corner_problem("a,-99.21,19.35,2300\nb,-99.25,19.36,2350").contains("look like degrees")
 }
 
+test "a map in degrees is refused, even if one longitude has lost its sign" {
+  rows = "a,-99.21,19.35,0\nb,-99.22,19.35,0\nc,99.22,19.36,0\nd,-99.21,19.36,0"
+  expect corner_problem(rows).contains("look like degrees")
+}
+
 test "streets that make no sense are refused" {
   expect street_problem("a,z,street,") == "line 2: there's no corner \"z\""
   expect street_problem("a,a,street,") == "line 2: both ends are at corner a"
