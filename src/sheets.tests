@@ -47,6 +47,30 @@ test "a map in degrees is refused, even if one longitude has lost its sign" {
   expect corner_problem(rows).contains("look like degrees")
 }
 
+// Nine corners in a square, with two strays at any places in the sheet.
+data Grid { strays: [(u8, i16, i16); 2] }
+
+fn Grid.rows(self, west: F64, south: F64, spacing: F64) -> Text {
+  var rows = List.filled_by(9, n => {
+    "{n},{west + spacing * F64(n % 3)},{south + spacing * F64(n / 3)},0"
+  })
+
+  for n, (place, x, y) in @strays { rows.insert(place % 10, "stray{n},{x},{y},0") }
+  rows.join("\n")
+}
+
+type Longitude = Int where -180 <= it < 180
+type Latitude = Int where -90 <= it < 90
+
+test "stray corners don't change whether a map is taken for degrees or metres" (
+  grid: Grid,
+  west: Longitude,
+  south: Latitude,
+) {
+  expect corner_problem(grid.rows(F64(west), F64(south), 0.1)).contains("look like degrees")
+  expect corner_problem(grid.rows(F64(west), F64(south), 5.0)) == "no problem"
+}
+
 test "streets that make no sense are refused" {
   expect street_problem("a,z,street,") == "line 2: there's no corner \"z\""
   expect street_problem("a,a,street,") == "line 2: both ends are at corner a"
