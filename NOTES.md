@@ -34,6 +34,8 @@
   that shortens nobody's walk isn't suggested.
 - A mistake in a sheet stops the load, with its line. Nothing is guessed, so a census's `*` in place
   of a population has to be filled in. A street's length can't be far below the straight line.
+- A map is refused as being in degrees if three corners in four are less than 2 from its middle, in x
+  and in y, and that middle is within 180 of zero.
 - An opened proposal is measured against the map as it is now. That includes its crossings, whose
   lengths in crossings.csv are only a record. Its saved comparison isn't rewritten.
 - A proposal isn't opened if it no longer fits the map: if a corner is gone, a candidate is off the

@@ -57,12 +57,17 @@ fn corner_number(town: Town, id: Str) -> Size {
 }
 
 // Read as metres, a city in degrees would fit on a table, and everyone would live next to a stop.
+// Three corners in four decide, so that a few strays can't hide it.
 fn looks_like_degrees(corners: [Corner]) -> Bool {
-  corners.size > 1 and corners.all(corner => {
-    (at, first) = (corner.at, corners[0].at)
-    max(at.x.abs(), at.y.abs()) <= 180_00
-      and max((at.x - first.x).abs(), (at.y - first.y).abs()) < 2_00
+  middle_x = corners.map(corner => corner.at.x).sorted()[corners.size / 2]
+  middle_y = corners.map(corner => corner.at.y).sorted()[corners.size / 2]
+  huddled = corners.count(corner => {
+    max((corner.at.x - middle_x).abs(), (corner.at.y - middle_y).abs()) < 2_00
   })
+
+  corners.size > 1
+    and max(middle_x.abs(), middle_y.abs()) <= 180_00
+    and 4 * huddled >= 3 * corners.size
 }
 
 // Returns a town that has only its corners so far.
