@@ -188,6 +188,13 @@ test "a proposal is saved with its comparison" {
   expect Fs.files["map/proposals/Puente Peñón/comparison.txt"].contains("+40")
 }
 
+test "the saved sheet tells apart two stops that have one name" {
+  expect screen_after("...{left}asa\r").contains(each("1 Mercado 40", "2 Mercado 107"))
+  sheet = Fs.files["map/proposals/a/comparison.csv"]
+  expect sheet.contains("e,east_rim,40,Mercado,1000,Mercado,0,gains,west_rim,east_rim")
+  expect sheet.contains("h,hilltop,7,Mercado,110,Mercado,110,stays_in,west_rim,west_rim")
+}
+
 test "a name that's taken can be corrected" {
   var desk = Desk.new()
   expect desk.press(".sa\r.sa\r").contains("Can't save: there's already a proposal called a")
