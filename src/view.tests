@@ -1,4 +1,5 @@
 // A Session runs the view with no terminal.
+import csv
 import system { FakeDisk }
 import unix { FakeProcess }
 import ./model { Model }
@@ -494,6 +495,27 @@ fn expect_comparison(text: Str, model: Model) {
     == expected.map(((title, cells)) => "{title} {cells.join(" ")}")
 }
 
+// Adding up the sheet's rows by their stop's corner gives each corner's own residents.
+fn expect_sheet_adds_up(sheet: Str, when: Str, model: Model) {
+  var rows = csv.named_reader(sheet, ','), listed = Map<Text, Int>(), expected = Map<Text, Int>()
+  while rows.next() {
+    seconds = rows.get("seconds_{when}")?.to_int() else continue
+    if rows.get("view") != model.mode.name or seconds > 60 * model.limit { continue }
+    residents = rows.get("residents")?.to_int() else panic("each row has its residents")
+    if residents > 0 {
+      listed.get_or_insert(rows.get("stop_corner_{when}") else "", 0) += residents
+    }
+  }
+
+  for number, count in model.tally().at_stop {
+    if count > 0 {
+      expected.get_or_insert("{model.plan.stops[number].corner}", 0) += count
+    }
+  }
+
+  expect listed == expected
+}
+
 test "on any small town, what's shown, suggested and saved follows the planner's actions" (
   small: SmallTown,
   actions: [Action; 12],
@@ -517,6 +539,9 @@ test "on any small town, what's shown, suggested and saved follows the planner's
   some(:comparison(shown)) = trial.desk.app.dialog else panic("c opens the comparison")
   expect_comparison(shown, trial.model)
   expect Fs.files["map/proposals/a/comparison.txt"] == shown
+  sheet = Fs.files["map/proposals/a/comparison.csv"].utf8_lossy()
+  expect_sheet_adds_up(sheet, "today", trial.model.today())
+  expect_sheet_adds_up(sheet, "proposed", trial.model)
   trial.desk.press("{escape}ro\r")
   expect trial.desk.app.survey.plan == trial.model.plan
 }
