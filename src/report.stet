@@ -71,11 +71,19 @@ fn walk_cells(walk: Walk?, stops: [Stop]) -> List<Text> {
   [stops[found.stop].name, "{wording.seconds(found)}"]
 }
 
+// Names can repeat, but only one stop on a corner gets any residents.
+fn Report.stop_corner(self, walk: Walk?, stops: [Stop]) -> Text {
+  found = walk else return ""
+  @town.corners[stops[found.stop].corner].id
+}
+
 // A row for each corner of each block, in each view.
 pub fn Report.homes_sheet(self) -> Text {
   var sheet = csv.Writer.for_people(',')
-  headings =
-    "view block corner residents stop_today seconds_today stop_proposed seconds_proposed change"
+  headings = """
+    view block corner residents stop_today seconds_today stop_proposed seconds_proposed change
+    stop_corner_today stop_corner_proposed
+    """
   sheet.write_row(headings.words().map(heading => "{heading}"))
   for view in @views {
     for home in @town.homes {
@@ -83,7 +91,11 @@ pub fn Report.homes_sheet(self) -> Text {
       who: List<Text> = [view.mode.name, home.block, @town.corners[corner].id, "{home.residents}"]
       today = walk_cells(view.walks_today.from[corner], @town.stops)
       proposed = walk_cells(view.walks.from[corner], @plan.stops)
-      sheet.write_row(who + today + proposed + [view.change_at(corner).name])
+      stop_corners = [
+        @stop_corner(view.walks_today.from[corner], @town.stops),
+        @stop_corner(view.walks.from[corner], @plan.stops),
+      ]
+      sheet.write_row(who + today + proposed + [view.change_at(corner).name] + stop_corners)
     }
   }
 

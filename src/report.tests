@@ -41,11 +41,11 @@ test "the sheet has each home's walk in both views" {
   town = ravine_town()
   plan = moved_with_stairs(town)
   expect Report.new(town, plan, 5).homes_sheet().lines()[1..] == [
-    "with_stairs,w,west_rim,100,Mercado,0,Orilla,80,stays_in",
-    "with_stairs,e,east_rim,40,Mercado,1000,Orilla,0,gains",
-    "with_stairs,h,hilltop,7,Mercado,110,Orilla,190,stays_in",
-    "step_free,w,west_rim,100,Mercado,0,Orilla,1000,loses",
-    "step_free,e,east_rim,40,Mercado,1000,Orilla,0,gains",
-    "step_free,h,hilltop,7,,,,,stays_out",
+    "with_stairs,w,west_rim,100,Mercado,0,Orilla,80,stays_in,west_rim,east_rim",
+    "with_stairs,e,east_rim,40,Mercado,1000,Orilla,0,gains,west_rim,east_rim",
+    "with_stairs,h,hilltop,7,Mercado,110,Orilla,190,stays_in,west_rim,east_rim",
+    "step_free,w,west_rim,100,Mercado,0,Orilla,1000,loses,west_rim,east_rim",
+    "step_free,e,east_rim,40,Mercado,1000,Orilla,0,gains,west_rim,east_rim",
+    "step_free,h,hilltop,7,,,,,stays_out,,",
   ]
 }
