@@ -184,6 +184,12 @@ test "c compares both views with today" {
   expect screen_after("c{escape}") == screen_after("")
 }
 
+test "a stop's long name doesn't push the comparison's numbers out of sight" {
+  name = "Calzada Desierto de los Leones esquina Camino Real de Minas"
+  var desk = Desk.new(Town { ..ravine_town(), stops: [Stop { name, corner: west_rim }] })
+  expect desk.press("t{right}\rc").contains("Gain the bus +40 0")
+}
+
 test "a proposal is saved with its comparison" {
   expect screen_after("b{right}\rs Puente Peñón \r").contains("Saved in proposals/Puente Peñón,")
   expect Fs.files["map/proposals/Puente Peñón/comparison.txt"].contains("+40")
@@ -230,6 +236,12 @@ test "a proposal that no longer fits the map is refused" {
   _ = screen_after("sa\r")
   Fs.files["map/proposals/a/stops.csv"] = copy "corner\ngone\n".bytes
   expect screen_after("o\r").contains(`Can't open: stops.csv: line 2: there's no corner "gone"`)
+}
+
+test "a long notice is shown to its end" {
+  _ = screen_after("s{"puente-".repeat(9)}\r")
+  Fs.files["map/proposals/{"puente-".repeat(9)}/stops.csv"] = [0xf1]
+  expect screen_after("o\r").contains("it isn't UTF-8 text")
 }
 
 test "a proposal is refused if the bus no longer passes its new stop" {
