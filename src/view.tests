@@ -190,6 +190,27 @@ test "a stop's long name doesn't push the comparison's numbers out of sight" {
   expect desk.press("t{right}\rc").contains("Gain the bus +40 0")
 }
 
+type NameLength = Int where 1 <= it <= 100
+
+test "however long a name or an id is, all of a notice and of the comparison can be read" (
+  name_length: NameLength,
+  id_length: NameLength,
+  has_spaces: Bool,
+) {
+  var town = ravine_town()
+  town.stops[0].name = (if has_spaces { "ñ " } else { "ñ" }).repeat(name_length).trim()
+  town.corners[west_rim].id = "w".repeat(id_length)
+  var desk = Desk.new(town)
+  desk.session.resize((80, 60))
+  screen = desk.press("b{right}\r")
+  expect screen.replace(" ", "").contains(desk.app.notice.replace(" ", ""))
+
+  page = desk.press("c")
+  some(:comparison(summary)) = desk.app.dialog else panic("c opens the comparison")
+  for line in summary.lines() { expect page.contains(line.words().list().join(" ")) }
+  expect summary.count("ñ") == 2 * name_length
+}
+
 test "a proposal is saved with its comparison" {
   expect screen_after("b{right}\rs Puente Peñón \r").contains("Saved in proposals/Puente Peñón,")
   expect Fs.files["map/proposals/Puente Peñón/comparison.txt"].contains("+40")
