@@ -1,12 +1,17 @@
 // A proposal's comparison with today, as text to read and as a sheet to work on.
 import csv
 import unicode
+import extra/ucd/breaks
 import ./plan { Plan }
 import ./reach { Minutes }
 import ./survey { Survey }
 import ./town { Stop, Town }
 import ./walks { Walk }
 import ./wording
+
+// In columns. The summary fits its box on an 80-column terminal, with counts of up to 8 digits.
+const page_width = 74
+const name_width = 40
 
 // A comparison always has both views, so that a gain by stairs can't hide a loss without them.
 pub type Report { town: read Town, plan: read Plan, views: [Survey; 2] }
@@ -41,6 +46,10 @@ fn Report.total_rows(self) -> List<List<Text>> {
   ]
 }
 
+fn indented_lines(text: Str, columns: Int) -> List<Text> {
+  breaks.wrap(text, breaks.WrapOptions { columns, initial_indent: "  ", subsequent_indent: "    " })
+}
+
 fn Report.stop_rows(
   self,
   title: Str,
@@ -49,8 +58,11 @@ fn Report.stop_rows(
 ) -> List<List<Text>> {
   var rows: List<List<Text>> = [[], [title]]
   for number, stop in stops {
-    name = "  {stop.name} ({@town.corners[stop.corner].id})"
-    rows.push(@row(name, view => count(view, number).with_commas()))
+    for at, line in indented_lines("{stop.name} ({@town.corners[stop.corner].id})", name_width) {
+      rows.push(
+        if at == 0 { @row(line, view => count(view, number).with_commas()) } else { [line] }
+      )
+    }
   }
 
   rows
@@ -62,7 +74,12 @@ pub fn Report.summary(self) -> Text {
     + @stop_rows("Proposed stops", @plan.stops, (view, stop) => view.tally.at_stop[stop])
   var text = unicode.format_table(rows, [:left, :right, :right])
   if not @plan.crossings.is_empty() { text.add("\nProposed crossings\n") }
-  for way in @plan.crossings { text.add("  {wording.crossing(@town.corners, way)}\n") }
+  for way in @plan.crossings {
+    for line in indented_lines(wording.crossing(@town.corners, way), page_width) {
+      text.add("{line}\n")
+    }
+  }
+
   text
 }
 

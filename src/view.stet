@@ -30,7 +30,7 @@ pub fn show(edit app: App, folder: Path) {
     sidebar.show(app)
   })
 
-  ui.label(status(app), Style { color: palette.amber, bold: true })
+  ui.text(status(app), Style { color: palette.amber, bold: true })
   ui.key_help()
 
   cursor_keys(edit app)
