@@ -96,6 +96,11 @@ test "zooming halves the scale, and keeps the cursor in sight" {
   expect screen_after("+--") == screen_after("")
 }
 
+test "the scale doesn't hide a home in the southwest" {
+  var desk = Desk.new(SmallTown { ways: [], homes: [(0, 1)], stops: [0] }.build())
+  expect desk.press("x++").contains("[▼]")
+}
+
 fn stops_after(keys: Str, take town: Town = ravine_town()) -> List<Size> {
   var desk = Desk.new(town)
   desk.press(keys)
