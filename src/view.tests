@@ -2,6 +2,7 @@
 import csv
 import system { FakeDisk }
 import unix { FakeProcess }
+import ./camera { Zoom }
 import ./model { Model }
 import ./plan { Plan }
 import ./reach { Tally }
@@ -99,6 +100,17 @@ test "zooming halves the scale, and keeps the cursor in sight" {
 test "the scale doesn't hide a home in the southwest" {
   var desk = Desk.new(SmallTown { ways: [], homes: [(0, 1)], stops: [0] }.build())
   expect desk.press("x++").contains("[▼]")
+}
+
+test "the cursor's home can be seen, wherever it is and at any zoom" (
+  corner: SmallCorner,
+  zoom: Zoom,
+  extra_columns: u8,
+) {
+  var desk = Desk.new(SmallTown { ways: [], homes: [(corner, 1)], stops: [corner] }.build())
+  desk.session.resize((80 + Int(extra_columns), 24))
+  desk.app.change_zoom(zoom)
+  expect desk.press("x").contains("[▼]")
 }
 
 fn stops_after(keys: Str, take town: Town = ravine_town()) -> List<Size> {
