@@ -13,7 +13,9 @@ type Scene { app: read App, camera: Camera }
 
 pub fn draw(edit frame: Frame, app: App) {
   focus = app.town.corners[app.cursor].at
-  scene = Scene { app, camera: Camera.new(app.bounds, frame.columns, frame.rows, app.zoom, focus) }
+  rows_above_scale = max(frame.rows - 1, 0)
+  camera = Camera.new(app.bounds, frame.columns, rows_above_scale, app.zoom, focus)
+  scene = Scene { app, camera }
   var sketch = Sketch.new(frame.columns, frame.rows)
   scene.draw_route(edit sketch)
   scene.draw_ravines(edit sketch)

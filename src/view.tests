@@ -92,7 +92,7 @@ test "a notice lasts until the next key" {
 }
 
 test "zooming halves the scale, and keeps the cursor in sight" {
-  expect screen_after("").contains("┤ 154 m") and screen_after("+").contains("┤ 77 m")
+  expect screen_after("").contains("┤ 162 m") and screen_after("+").contains("┤ 81 m")
   expect screen_after("+".repeat(40)).contains("[1]")
   expect screen_after("+--") == screen_after("")
 }
