@@ -34,3 +34,8 @@ test "two corners on a diagonal don't hide a third" {
     [(3, 0), (4, 4), (1, 2)].map(((x, y)) => Corner { id: "", at: Point { x, y }, elevation: 0 })
   expect neighbor(corners, 0, :up) == 1
 }
+
+test "Up and Down go between the ends of stairs that go straight up" {
+  corners = [5_00, 0].map(elevation => Corner { id: "", at: Point { x: 0, y: 0 }, elevation })
+  expect neighbor(corners, 0, :down) == 1 and neighbor(corners, 1, :up) == 0
+}
