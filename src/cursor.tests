@@ -10,9 +10,8 @@ test "the cursor goes to the nearest corner ahead, even across a ravine" {
 
 type Small = Int where 0 <= it < 8
 
-test "the arrows can reach every corner" (places: List<(Small, Small)>) {
-  corners =
-    Set.of(places).keys().map(((x, y)) => Corner { id: "", at: Point { x, y }, elevation: 0 })
+test "the arrows can reach every corner" (places: List<(Small, Small, Small)>) {
+  corners = places.map(((x, y, elevation)) => Corner { id: "", at: Point { x, y }, elevation })
   if corners.is_empty() { return }
   reached = graph.reachable<Size>([0], from => {
     Heading.all.filter_map(heading => neighbor(corners, from, heading))
