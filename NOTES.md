@@ -40,4 +40,5 @@
   lengths in crossings.csv are only a record. Its saved comparison isn't rewritten.
 - A proposal isn't opened if it no longer fits the map: if a corner is gone, a candidate is off the
   route, or a stop is neither on the route nor where one of today's is. Correct its sheets first.
+- Where corners share an x and a y, Up and Down go through them by height before moving on.
 - `q` asks before it drops unsaved work. Ctrl-C doesn't.

@@ -10,10 +10,24 @@ pub table Heading | east: Int | north: Int {
   right           | 1         | 0
 }
 
+// Up and Down go through the corners that share a place by their height, and then as listed.
+fn next_level(corners: [Corner], from: Size, heading: Heading) -> Size? {
+  if heading.north == 0 { return none }
+  var levels = List<Size>()
+  for number, corner in corners {
+    if corner.at == corners[from].at { levels.push(number) }
+  }
+
+  levels.sort_by(number => corners[number].elevation)
+  level = levels.find(from) else panic("a corner is at its own place")
+  levels.get(level + heading.north)
+}
+
 // The nearest corner within 45 degrees of the heading, whether or not a street leads there.
 // Each diagonal belongs to just one heading, and wins a tie. Otherwise two corners could pass the
 // cursor back and forth, and hide a third.
 pub fn neighbor(corners: [Corner], from: Size, heading: Heading) -> Size? {
+  if next_level(corners, from, heading) is some(number) { return number }
   var nearest: (Int, Int, Size)? = none
   for number, corner in corners {
     (east, north) = (corner.at.x - corners[from].at.x, corner.at.y - corners[from].at.y)
