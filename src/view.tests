@@ -86,6 +86,10 @@ test "a search moves the cursor, and its letters aren't taken as commands" {
   expect screen_after("/f{escape}") == screen_after("")
 }
 
+test "a blank search leaves the cursor where it is" {
+  expect screen_after("/{each("", "  ")}\r") == screen_after("")
+}
+
 test "a notice lasts until the next key" {
   expect screen_after("/Reforma\r").contains("No corner or street is called Reforma.")
   expect not screen_after("/Reforma\r+").contains("Reforma")
