@@ -118,6 +118,7 @@ pub fn App.ask(edit self, take dialog: Dialog) { (@dialog, @typed, @selected) = 
 
 pub fn App.search(edit self) {
   @dialog = none
+  if @typed.is_blank() { return }
   @cursor = cursor.search(@town.value, @cursor, @typed.trim())
     else return @say("No corner or street is called {@typed}.")
 }
