@@ -306,6 +306,26 @@ test "v goes round the map's colorings, each with its legend" {
   expect screen_after("vv").contains("0 m ■■■■■ 20 m")
 }
 
+// The colors of the symbols on the map's top row, for the hilltop and then the east rim.
+fn home_colors_after(keys: Str) -> List<tui.Color> {
+  var desk = Desk.new(), frame = tui.Frame.new((52, 21))
+  desk.press(keys)
+  map_view.draw(edit frame, desk.app)
+  frame.runs()[0]
+    .filter(run => ["●", "○", "▲", "▼"].any(symbol => run.text.contains(symbol)))
+    .map(run => run.style.color)
+}
+
+test "each home has the color that the legend gives it" {
+  expect home_colors_after("") == [palette.blue, palette.gray]
+  expect home_colors_after("b{right}\r") == [palette.blue, palette.green]
+  expect home_colors_after("x")[0] == palette.red
+  expect home_colors_after("v") == [palette.bands[0], palette.bands[4]]
+  expect home_colors_after("v[[[[") == [palette.bands[3], palette.bands[4]]
+  expect home_colors_after("vf") == [palette.gray, palette.bands[4]]
+  expect home_colors_after("vv") == [palette.bands[4], palette.bands[0]]
+}
+
 test "all of the help fits on a small terminal" {
   expect screen_after("?")
     .contains(each("erase a crossing that ends here", "from home to the bus."))
