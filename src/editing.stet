@@ -117,6 +117,12 @@ pub fn App.draft_crossing(self) -> Way? {
 }
 
 pub fn App.finish_crossing(edit self) {
+  // Nothing is added but what was drawn, so new stairs can't pass for a footbridge.
+  claim every way in @survey.plan.crossings {
+    (old @survey.plan.crossings).has(way)
+      or (old @drawing == (way.from, way.kind) and way.to == old @cursor)
+  }
+
   draft = @draft_crossing() else return
   if draft.from == draft.to { return @say("Move to the other end first.") }
   @drawing = none

@@ -10,6 +10,7 @@ pub fn Plan.today(town: Town) -> Plan { Plan { stops: town.stops, candidates: to
 
 pub fn Plan.stop_at(self, corner: Size) -> Size? {
   claim (result is none) == every stop in @stops { stop.corner != corner }
+  claim if result is some(number) { number < @stops.size and @stops[number].corner == corner }
 
   @stops.find_where(stop => stop.corner == corner)
 }
@@ -22,6 +23,7 @@ pub fn Plan.with_stop(self, stop: Stop) -> Plan {
 
 pub fn Plan.with_crossing(self, crossing: Way) -> Plan {
   claim result.includes(self), result.crossings.has(crossing)
+  claim result.crossings == @crossings + [crossing], result.stops == @stops
 
   Plan { ..self, crossings: @crossings + [crossing] }
 }

@@ -71,6 +71,13 @@ pub fn Way.back(self) -> Link {
   Link { from: @to, to: @from, kind: @kind, ms: walking_ms(@kind, @length, -@rise) }
 }
 
+// The claims below take their times from `forth` and `back`, so they'd allow a slope's sign to
+// slip.
+pub proof fn uphill_is_slower(way: Way) {
+  claim (way.forth().ms > way.back().ms) == (way.rise > 0)
+  claim (way.back().ms > way.forth().ms) == (way.rise < 0)
+}
+
 // The link is a direction of one of these ways, and isn't stairs in the step-free view.
 pub spec fn is_walkable(link: Link, ways: [Way], mode: Mode) -> Bool {
   any way in ways {
