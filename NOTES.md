@@ -2,12 +2,21 @@
 
 ## Open questions
 - **Which way is a walk timed?** On a hill the two ways differ. The brief says "quickest to walk
-  to", so it's timed from home to the stop. The climb home may be longer.
+  to", so it's timed from home to the stop. On the sample, 4,178 residents are within
+  five minutes that way, and 3,447 on the way home.
 - **How long is "a real walk"?** Five minutes, until the planner changes it.
 - **Is a steep street step-free?** The brief only rules out stairs, so yes, however steep it is. The
-  step-free view is therefore not a wheelchair standard.
+  step-free view is therefore not a wheelchair standard. On the sample it counts 3,982 residents, and
+  would count 1,402 without the streets that are steeper than 8%.
 - **Where in a block do its residents live?** They're shared evenly among the corners that the
   planner lists for it, and their walk starts there.
+- **Is a proposal a list of stops, or a list of changes?** A list of stops. So if stops.csv gains a
+  stop later, an opened proposal shows it as removed, with residents who lose the bus.
+- **Does a route that ends where it began go round?** No, a sliding stop halts at either end. It could
+  carry on round instead.
+- **Is comparison.csv for a spreadsheet, or for a GIS?** Its ids are written as they are, which suits
+  a join. A spreadsheet may round a census key, or drop its leading zero, unless it's imported as
+  text. A ' before each id would stop that, and break the join.
 
 ## Rules that must always hold
 1. Each resident is counted once.
@@ -28,6 +37,8 @@
 - A crossing is a straight line between any two corners. Its length and slope are shown, and whether
   it can be built is left to the planner. A footbridge is step-free, so draw one with steps as stairs.
 - New stops and candidates go on the route's corners. A sliding stop skips corners that have a stop.
+- At a corner that the bus passes twice, a stop slides on from the first pass, unless the latest slide
+  ended there.
 - One of today's stops that's off the route is taken to be another line's. It counts, but can't slide.
 - Candidates are ranked against the proposal as it stands, in the current view: by residents brought
   within the limit, then by residents whose walk is shorter, then in the order they were marked. One
