@@ -1,7 +1,7 @@
 // A proposal's comparison with today, as text to read and as a sheet to work on.
 import csv
 import unicode
-import extra/ucd/breaks
+import extra/tui { Run }
 import ./plan { Plan }
 import ./reach { Minutes }
 import ./survey { Survey }
@@ -47,7 +47,13 @@ fn Report.total_rows(self) -> List<List<Text>> {
 }
 
 fn indented_lines(text: Str, columns: Int) -> List<Text> {
-  breaks.wrap(text, breaks.WrapOptions { columns, initial_indent: "  ", subsequent_indent: "    " })
+  var lines = List<Text>()
+  for runs in tui.wrap([Run { text }], columns - 4) {
+    indent = if lines.is_empty() { "  " } else { "    " }
+    lines.push("{indent}{runs.map(run => run.text).join("").trim_end()}")
+  }
+
+  lines
 }
 
 fn Report.stop_rows(
