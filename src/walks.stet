@@ -143,6 +143,8 @@ pub fn Walks.with_stops(self, added: [Size]) -> Walks {
     rest = found[corner] else panic("only a corner that has a walk is in the frontier")
     for at, number in @network.arriving[corner] {
       invariant found[corner] == rest
+
+      // A walk that improves here can still really be made.
       invariant every each in 0..found.size { is_backed(links, stops, found, each) }
       invariant every other in links {
         other.to == corner or frontier.is_waiting[other.to] or is_no_shortcut(other, found)
