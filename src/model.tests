@@ -37,6 +37,23 @@ pub fn Model.walks(self) -> Map<Size, (Int, Size)> {
   best
 }
 
+// The same for the way home, which spreads from the stops in the direction that it's walked.
+pub fn Model.walks_home(self) -> Map<Size, (Int, Size)> {
+  var best = Map<Size, (Int, Size)>()
+  for number, stop in reverse @plan.stops { best[stop.corner] = (0, number) }
+  for _ in @town.corners {
+    for way in @usable_ways() {
+      for (from, to) in [(way.from, way.to), (way.to, way.from)] {
+        (ms, stop) = best.get(from) else continue
+        walk: (Int, Size) = (ms + @step_ms(way, from, to), stop)
+        if not best.has(to) or walk < best[to] { best[to] = walk }
+      }
+    }
+  }
+
+  best
+}
+
 pub fn Model.tally(self) -> Tally {
   found = @walks()
   var counts = Tally { at_stop: @plan.stops.map(_ => 0) }

@@ -1,0 +1,57 @@
+// Each corner's walk to the bus and, if that's counted too, its walk home.
+part trip_rules
+
+import ./walks { Walk, Walks, is_no_longer, is_no_worse, is_path, total_ms }
+import ./ways { Link }
+
+pub table Counting | title: Str {
+  to_the_bus       | "to the bus"
+  both_ways        | "both ways"
+}
+
+// This swaps a link's ends and keeps its time, unlike `Way.back`. A search toward the stops along
+// such links traces each way home from its end.
+fn mirrored(link: Link) -> Link { Link { ..link, from: link.to, to: link.from } }
+
+// `home` is none when counting to the bus, which then doesn't pay for a second search.
+pub type Trips { pub readonly to_bus: Walks, pub readonly home: Walks? }
+  claim if @home is some(home) { mirrors(home, @to_bus) }
+
+pub fn Trips.new(take to_bus: Walks, counting: Counting) -> Trips {
+  claim identical(result.to_bus, old to_bus), result.counting() == counting
+
+  if counting is :to_the_bus { return Trips { to_bus, home: none } }
+  home = Walks.new(to_bus.from.size, to_bus.network.links.map(mirrored), to_bus.stops)
+  Trips { to_bus, home }
+}
+
+pub fn Trips.with_stop(self, corner: Size) -> Trips {
+  claim result.adds_stop(self, corner)
+
+  to_bus = @to_bus.with_stops([corner])
+  home = @home else return Trips { to_bus, home: none }
+  Trips { to_bus, home: home.with_stops([corner]) }
+}
+
+// The walk that gives a corner its time. It's none if either way that's counted has no path.
+pub fn Trips.slower(self, corner: Size) -> Walk? {
+  claim result == @timed_walk(corner)
+
+  home = @home else return @to_bus.from[corner]
+  (there, back) = (try @to_bus.from[corner], try home.from[corner])
+  if back.ms > there.ms { back } else { there }
+}
+
+// The links from a stop to this corner, in order. It's empty if the way home isn't counted.
+pub fn Trips.path_home(self, corner: Size) -> List<Link> {
+  require corner < @to_bus.from.size
+  claim if @walk_home(corner) is some(walk) {
+    is_path(@to_bus.network.links, result, @to_bus.stops[walk.stop], corner)
+      and total_ms(result) == walk.ms
+  } else {
+    result.is_empty()
+  }
+
+  home = @home else return []
+  home.path(corner).map(mirrored).reversed()
+}
