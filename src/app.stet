@@ -68,7 +68,7 @@ pub type App {
   ] { @survey.is_no_worse_than(old @survey.value) }
 
 pub fn App.new(take town: Town) -> App {
-  survey = Survey.new(town, Plan.today(town), :with_stairs, usual_limit)
+  survey = Survey.new(town, Plan.today(town), :with_stairs, usual_limit, :to_the_bus)
   App {
     bounds: Bounds.around(town.corners),
     survey: Frozen.of(survey),
@@ -86,7 +86,7 @@ fn App.measure(edit self, plan: Plan, mode: Mode, limit: Minutes) {
     survey.adding_never_lengthens(@town.value, old @survey.value, @survey.value)
   }
 
-  @survey = Frozen.of(Survey.new(@town.value, plan, mode, limit))
+  @survey = Frozen.of(Survey.new(@town.value, plan, mode, limit, @survey.counting))
 }
 
 pub fn App.toggle_step_free(edit self) {

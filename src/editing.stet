@@ -46,7 +46,7 @@ pub fn App.visit_stop(edit self, step: Int) {
   @cursor = if corners.find(@cursor) is some(at) {
     corners[(at + step).floor_mod(corners.size)]
   } else {
-    stops[@survey.walks.from[@cursor]?.stop else 0].corner
+    stops[@survey.trips.to_bus.from[@cursor]?.stop else 0].corner
   }
 }
 
@@ -166,14 +166,14 @@ pub fn App.suggest(edit self) {
       @suggested(),
       @survey.plan.candidates,
       @town.homes,
-      @survey.walks,
+      @survey.trips,
       @survey.limit,
     )
   }
 
   candidates = @survey.plan.candidates[..]
   if candidates.is_empty() { return @say("Mark some candidates first, with m.") }
-  helpful = suggest.shortlist(candidates, @town.homes, @survey.walks, @survey.limit)
+  helpful = suggest.shortlist(candidates, @town.homes, @survey.trips, @survey.limit)
   if helpful.is_empty() { return @say("No candidate would shorten anyone's walk.") }
   @ask(:suggestions(helpful))
 }
@@ -181,7 +181,7 @@ pub fn App.suggest(edit self) {
 pub fn App.accept(edit self, suggestion: Suggestion) {
   // These are the walks that a suggestion's effect speaks of, so it does just what it promised.
   claim if (old self).has_room_for(suggestion.stop) {
-    @survey.walks.adds_stop(old @survey.walks, suggestion.stop.corner)
+    @survey.trips.adds_stop(old @survey.trips, suggestion.stop.corner)
   } by {
     survey.stops_keep_the_network(@town.value, old @survey.value, @survey.value)
   }

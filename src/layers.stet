@@ -16,7 +16,7 @@ pub fn color(app: App, corner: Size) -> Color {
   match app.layer {
     :reach => palette.change_color(app.survey.change_at(corner))
     :time => {
-      walk = app.survey.walks.from[corner] else return palette.gray
+      walk = app.survey.trips.slower(corner) else return palette.gray
       bands[time_band(walk.ms, app.survey.limit)]
     }
     :height => {

@@ -69,7 +69,7 @@ fn Scene.draw_way(self, edit sketch: Sketch, way: Way) {
 
 // The walk from the cursor to its stop.
 fn Scene.draw_walk(self, edit sketch: Sketch) {
-  for step in @app.survey.walks.path(@app.cursor) {
+  for step in @app.survey.trips.to_bus.path(@app.cursor) {
     sketch.line(@dot(step.from), @dot(step.to), @pen(step.kind, palette.pink))
   }
 }

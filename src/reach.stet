@@ -2,7 +2,8 @@
 part reach_rules
 
 import ./town { Home }
-import ./walks { Walk, Walks, is_no_longer }
+import ./trips { Trips }
+import ./walks { Walk, is_no_longer }
 
 pub type Minutes = Int where it >= 1
 
@@ -13,22 +14,39 @@ pub fn is_within(walk: Walk?, limit: Minutes) -> Bool {
   walk is some(found) and found.ms.ceil_div(60_000) <= limit
 }
 
-// `at_stop` has those within the limit of each stop. `cut_off` have no path to any stop.
-pub data Tally { at_stop: List<Int>, too_far: Int = 0, cut_off: Int = 0 }
+pub data Tally {
+  // Those who are within reach, by the stop where they board.
+  at_stop: List<Int>,
+  // The same residents, by the stop where they get off. It's empty unless both ways are counted.
+  off_at_stop: List<Int> = [],
+  // Those whose walk to the bus is over the limit.
+  too_far: Int = 0,
+  // Those who reach the bus within the limit, but can't get home within it.
+  too_far_home: Int = 0,
+  // Those who have no path to any stop.
+  cut_off: Int = 0,
+}
 
 pub fn Tally.within(self) -> Int { @at_stop.sum() }
 
-pub fn Tally.everyone(self) -> Int { @within() + @too_far + @cut_off }
+pub fn Tally.everyone(self) -> Int { @within() + @too_far + @too_far_home + @cut_off }
 
-pub fn tally(homes: [Home], walks: Walks, limit: Minutes) -> Tally {
-  claim result.is_of(homes, walks, limit)
+pub fn tally(homes: [Home], trips: Trips, limit: Minutes) -> Tally {
+  claim result.is_of(homes, trips, limit)
 
-  var counts = Tally { at_stop: List.filled(walks.stops.size, 0) }
+  var counts = Tally { at_stop: List.filled(trips.to_bus.stops.size, 0) }
+  if trips.home is not none { counts.off_at_stop = counts.at_stop }
   for at, home in homes {
-    invariant counts.is_of(homes[..at], walks, limit)
+    invariant counts.is_of(homes[..at], trips, limit)
 
-    match walks.from[home.corner] {
-      some(walk) if is_within(walk, limit) => counts.at_stop[walk.stop] += home.residents
+    match trips.to_bus.from[home.corner] {
+      some(walk) if is_within(trips.slower(home.corner), limit) => {
+        counts.at_stop[walk.stop] += home.residents
+        if trips.way_home(home.corner) is some(back) {
+          counts.off_at_stop[back.stop] += home.residents
+        }
+      }
+      some(walk) if is_within(walk, limit) => counts.too_far_home += home.residents
       some(_) => counts.too_far += home.residents
       none => counts.cut_off += home.residents
     }
@@ -65,14 +83,14 @@ fn is_shorter(walk: Walk?, other: Walk?) -> Bool {
 // walk changes, on either side of it.
 pub data Comparison { gain: Int = 0, lose: Int = 0, shorter: Int = 0, longer: Int = 0 }
 
-pub fn compare(homes: [Home], before: Walks, after: Walks, limit: Minutes) -> Comparison {
+pub fn compare(homes: [Home], before: Trips, after: Trips, limit: Minutes) -> Comparison {
   claim result.is_of(homes, before, after, limit)
 
   var counts = Comparison {}
   for at, home in homes {
     invariant counts.is_of(homes[..at], before, after, limit)
 
-    (was, now) = (before.from[home.corner], after.from[home.corner])
+    (was, now) = (before.slower(home.corner), after.slower(home.corner))
     match change(was, now, limit) {
       :gains => counts.gain += home.residents
       :loses => counts.lose += home.residents

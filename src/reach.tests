@@ -1,14 +1,21 @@
 import ./plan { Plan }
-import ./towns { SmallCorner, east_foot, east_rim, ravine_town, stops_at, west_foot, west_rim }
+import ./towns {
+  SmallCorner, east_foot, east_rim, hilltop, ravine_town, stops_at, west_foot, west_rim,
+}
+import ./trips { Counting }
 import ./ways { Mode }
 
-fn walks_to(corners: [SmallCorner], mode: Mode = :with_stairs) -> Walks {
-  Plan { stops: stops_at(corners) }.walks(ravine_town(), mode)
+fn walks_to(
+  corners: [SmallCorner],
+  mode: Mode = :with_stairs,
+  counting: Counting = :to_the_bus,
+) -> Trips {
+  Trips.new(Plan { stops: stops_at(corners) }.walks(ravine_town(), mode), counting)
 }
 
-fn counted(walks: Walks, limit: Minutes = 5) -> Tally { tally(ravine_town().homes, walks, limit) }
+fn counted(walks: Trips, limit: Minutes = 5) -> Tally { tally(ravine_town().homes, walks, limit) }
 
-fn compared(before: Walks, after: Walks) -> Comparison {
+fn compared(before: Trips, after: Trips) -> Comparison {
   compare(ravine_town().homes, before, after, 5)
 }
 
@@ -43,4 +50,20 @@ test "moving a stop has winners and losers" {
 test "a walk can get shorter and still be too long" {
   expect compared(walks_to([west_rim]), walks_to([west_rim, east_foot]))
     == Comparison { shorter: 40 }
+}
+
+fn both_ways(corners: [SmallCorner]) -> Trips { walks_to(corners, counting: :both_ways) }
+
+// The hilltop is 1:50 down the stairs from the west rim, and 3:20 back up.
+test "whoever can walk down to the bus in time, but not back up, is too far home" {
+  expect counted(both_ways([west_rim]), 1)
+    == Tally { at_stop: [100], off_at_stop: [100], too_far: 47 }
+  expect counted(both_ways([west_rim]), 3)
+    == Tally { at_stop: [100], off_at_stop: [100], too_far: 40, too_far_home: 7 }
+  expect counted(both_ways([west_rim]), 4)
+    == Tally { at_stop: [107], off_at_stop: [107], too_far: 40 }
+}
+
+test "a quick way home doesn't make up for a slow walk to the bus" {
+  expect counted(both_ways([hilltop]), 3) == Tally { at_stop: [7], off_at_stop: [7], too_far: 140 }
 }

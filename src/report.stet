@@ -22,7 +22,10 @@ pub type Report { town: read Town, plan: read Plan, views: [Survey; 2] }
 pub fn Report.new(town: Town, plan: Plan, limit: Minutes) -> Report {
   claim identical(result.town, town), result.plan == plan, result.views[0].limit == limit
 
-  views = [Survey.new(town, plan, :with_stairs, limit), Survey.new(town, plan, :step_free, limit)]
+  views = [
+    Survey.new(town, plan, :with_stairs, limit, :to_the_bus),
+    Survey.new(town, plan, :step_free, limit, :to_the_bus),
+  ]
   Report { town, plan, views }
 }
 
@@ -112,11 +115,11 @@ pub fn Report.homes_sheet(self) -> Text {
     for home in @town.homes {
       corner = home.corner
       who: List<Text> = [view.mode.name, home.block, @town.corners[corner].id, "{home.residents}"]
-      today = walk_cells(view.walks_today.from[corner], @town.stops)
-      proposed = walk_cells(view.walks.from[corner], @plan.stops)
+      today = walk_cells(view.trips_today.to_bus.from[corner], @town.stops)
+      proposed = walk_cells(view.trips.to_bus.from[corner], @plan.stops)
       stop_corners = [
-        @stop_corner(view.walks_today.from[corner], @town.stops),
-        @stop_corner(view.walks.from[corner], @plan.stops),
+        @stop_corner(view.trips_today.to_bus.from[corner], @town.stops),
+        @stop_corner(view.trips.to_bus.from[corner], @plan.stops),
       ]
       sheet.write_row(who + today + proposed + [view.change_at(corner).name] + stop_corners)
     }

@@ -59,15 +59,15 @@ fn corner(app: App) {
       color: change_color(change),
     })
 
-    walk_line("Today", app.survey.walks_today.from[app.cursor], app.town.stops)
-    walk_line("Proposal", app.survey.walks.from[app.cursor], app.survey.plan.stops)
+    walk_line("Today", app.survey.trips_today.to_bus.from[app.cursor], app.town.stops)
+    walk_line("Proposal", app.survey.trips.to_bus.from[app.cursor], app.survey.plan.stops)
   })
 }
 
 // The list scrolls to the stop that the cursor's corner walks to.
 fn stops(app: App) {
   listed = app.survey.plan.stops[..]
-  current = app.survey.walks.from[app.cursor]?.stop
+  current = app.survey.trips.to_bus.from[app.cursor]?.stop
   ui.panel("Stops", height: :fill, () => ui.with_size((_, rows) => {
     first = max((current else 0) + 1 - rows, 0)
     for number in first..min(first + rows, listed.size) {

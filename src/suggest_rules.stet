@@ -8,10 +8,10 @@ pub spec fn is_effect_of(
   effect: Comparison,
   corner: Size,
   homes: [Home],
-  before: Walks,
+  before: Trips,
   limit: Minutes,
 ) -> Bool {
-  every after: Walks {
+  every after: Trips {
     if after.adds_stop(before, corner) { effect.is_of(homes, before, after, limit) }
   }
 }
@@ -37,7 +37,7 @@ pub spec fn is_shortlist(
   listed: [Suggestion],
   candidates: [Stop],
   homes: [Home],
-  before: Walks,
+  before: Trips,
   limit: Minutes,
 ) -> Bool {
   is_best_first(listed, candidates)
@@ -48,7 +48,7 @@ pub spec fn is_shortlist(
         and is_effect_of(each.effect, each.stop.corner, homes, before, limit)
     })
     and every candidate in candidates {
-      every after: Walks {
+      every after: Trips {
         if after.adds_stop(before, candidate.corner)
             and residents_quicker(homes, after, before) > 0 {
           listed.count(each => each.stop == candidate) == candidates.count_of(candidate)
@@ -69,8 +69,8 @@ pub proof fn no_candidate_gains_more(
   candidates: [Stop],
   rival: Stop,
   homes: [Home],
-  before: Walks,
-  after: Walks,
+  before: Trips,
+  after: Trips,
   limit: Minutes,
 ) {
   require is_shortlist(listed, candidates, homes, before, limit)

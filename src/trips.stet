@@ -33,6 +33,12 @@ pub fn Trips.with_stop(self, corner: Size) -> Trips {
   Trips { to_bus, home: home.with_stops([corner]) }
 }
 
+// It's none if the way home has no path, or isn't counted.
+pub fn Trips.way_home(self, corner: Size) -> Walk? {
+  home = @home else return none
+  home.from[corner]
+}
+
 // The walk that gives a corner its time. It's none if either way that's counted has no path.
 pub fn Trips.slower(self, corner: Size) -> Walk? {
   claim result == @timed_walk(corner)

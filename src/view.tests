@@ -363,9 +363,9 @@ fn expect_side_panel(screen: Str, model: Model, corner: Size) {
 // In the step-free view, the model's usable ways have no stairs.
 fn expect_walks(survey: Survey, model: Model) {
   (quickest, usable) = (model.walks(), model.usable_ways())
-  for corner, walk in survey.walks.from {
+  for corner, walk in survey.trips.to_bus.from {
     expect walk.map(found => (found.ms, found.stop)) == quickest.get(corner)
-    for step in survey.walks.path(corner) {
+    for step in survey.trips.to_bus.path(corner) {
       expect usable.any(
         way => way.kind == step.kind and way.ends_at(step.from) and way.ends_at(step.to)
       )
@@ -374,9 +374,9 @@ fn expect_walks(survey: Survey, model: Model) {
 }
 
 fn expect_no_longer(before: Survey, after: Survey) {
-  for corner, walk in before.walks.from {
+  for corner, walk in before.trips.to_bus.from {
     was = walk else continue
-    expect after.walks.from[corner] is some(now) and now.ms <= was.ms
+    expect after.trips.to_bus.from[corner] is some(now) and now.ms <= was.ms
   }
 }
 
