@@ -9,6 +9,7 @@ import ./report { Report }
 import ./suggest { Suggestion }
 import ./survey { Survey }
 import ./town { Town }
+import ./trips { Counting }
 import ./ways { Kind, Mode, Way }
 
 const usual_limit: Minutes = 5
@@ -46,19 +47,21 @@ pub type App {
   // Where on the route the last slide ended, which matters if the bus passes that corner twice.
   route_position: Int = 0,
 }
-  // Whatever the planner does, the numbers are right for the plan, view and limit beside them.
+  // Whatever the planner does, the numbers are right for the plan, view, limit and counting.
   claim @survey.is_of(@town.value)
   claim every method { identical(@town, old @town) }
   claim every pub method except [toggle_step_free] { @survey.mode == old @survey.mode }
   claim every pub method except [change_limit] { @survey.limit == old @survey.limit }
+  claim every pub method except [toggle_counting] { @survey.counting == old @survey.counting }
 
   // Nobody is counted at a stop that no bus passes, even after an undo.
   claim @survey.plan.has_bus_at_every_stop(@town.value)
   claim every plan in @earlier { plan.has_bus_at_every_stop(@town.value) }
 
-  // Only these can lengthen a walk, so adding a stop or a crossing can't.
+  // Only these can lengthen a walk or stop counting one, so adding a stop or a crossing can't.
   claim every pub method except [
     toggle_step_free,
+    toggle_counting,
     slide_stop,
     remove_stop,
     erase_crossing,
@@ -77,23 +80,33 @@ pub fn App.new(take town: Town) -> App {
   }
 }
 
-fn App.measure(edit self, plan: Plan, mode: Mode, limit: Minutes) {
+fn App.measure(edit self, plan: Plan, mode: Mode, limit: Minutes, counting: Counting) {
   proved require plan.has_bus_at_every_stop(@town.value)
   claim @survey.plan == plan, @survey.mode == mode, @survey.limit == limit
-  claim if plan.includes(old @survey.plan) and mode == old @survey.mode {
+  claim @survey.counting == counting
+  claim if plan.includes(old @survey.plan)
+      and mode == old @survey.mode
+      and counting == old @survey.counting {
     @survey.is_no_worse_than(old @survey.value)
   } by {
     survey.adding_never_lengthens(@town.value, old @survey.value, @survey.value)
   }
 
-  @survey = Frozen.of(Survey.new(@town.value, plan, mode, limit, @survey.counting))
+  @survey = Frozen.of(Survey.new(@town.value, plan, mode, limit, counting))
 }
 
 pub fn App.toggle_step_free(edit self) {
   claim @survey.mode != old @survey.mode, @survey.plan == old @survey.plan
 
   mode: Mode = if @survey.mode is :step_free { :with_stairs } else { :step_free }
-  @measure(copy @survey.plan, mode, @survey.limit)
+  @measure(copy @survey.plan, mode, @survey.limit, @survey.counting)
+}
+
+pub fn App.toggle_counting(edit self) {
+  claim @survey.counting != old @survey.counting, @survey.plan == old @survey.plan
+
+  counting: Counting = if @survey.counting is :both_ways { :to_the_bus } else { :both_ways }
+  @measure(copy @survey.plan, @survey.mode, @survey.limit, counting)
 }
 
 pub fn App.change_limit(edit self, minutes: Int) {
@@ -101,7 +114,7 @@ pub fn App.change_limit(edit self, minutes: Int) {
   claim @survey.plan == old @survey.plan
 
   limit = Minutes.of(@survey.limit + minutes) else return
-  @measure(copy @survey.plan, @survey.mode, limit)
+  @measure(copy @survey.plan, @survey.mode, limit, @survey.counting)
 }
 
 pub fn App.next_layer(edit self) { @layer = Layer.all[(Int(@layer) + 1) % Layer.all.size] }

@@ -51,7 +51,8 @@ const suggestion_columns = [
 ]
 
 fn suggestions(edit app: App, ranked: [Suggestion]) {
-  title = "Best next stop: {app.survey.mode.title.lower_ascii()}, {app.survey.limit} min"
+  view = app.survey.mode.title.lower_ascii()
+  title = "Best next stop: {view}, {app.survey.limit} min, {app.survey.counting.title}"
   ui.dialog("suggestions", title, width: :fixed(56), () => {
     app.selected = ui.table_list(
       "ranked",

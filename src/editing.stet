@@ -9,13 +9,13 @@ fn App.adopt(edit self, plan: Plan, take notice: Text) {
   claim @survey.plan == plan
 
   @earlier.push(Frozen.of(@survey.plan))
-  @measure(plan, @survey.mode, @survey.limit)
+  @measure(plan, @survey.mode, @survey.limit, @survey.counting)
   @say(notice)
 }
 
 pub fn App.undo(edit self) {
   plan = @earlier.pop() else return @say("There's nothing to undo.")
-  @measure(plan.value, @survey.mode, @survey.limit)
+  @measure(plan.value, @survey.mode, @survey.limit, @survey.counting)
   @say("Undone.")
 }
 

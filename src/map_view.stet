@@ -24,7 +24,7 @@ pub fn draw(edit frame: Frame, app: App) {
   scene.draw_crossings(edit sketch)
   scene.draw_homes(edit sketch)
   sketch.paint(edit frame)
-  scene.draw_scale(edit frame)
+  scene.draw_caption(edit frame)
   scene.draw_stops(edit frame)
   scene.draw_cursor(edit frame)
 }
@@ -122,7 +122,10 @@ fn Scene.draw_cursor(self, edit frame: Frame) {
   frame.put(column + width, row, "]", palette.cursor_style)
 }
 
-fn Scene.draw_scale(self, edit frame: Frame) {
-  length = wording.metres(@camera.centimetres(20))
-  frame.put(0, frame.rows - 1, "├─────────┤ {length} ", Style { color: palette.gray })
+// The scale, and which counting is on.
+fn Scene.draw_caption(self, edit frame: Frame) {
+  scale = "├─────────┤ {wording.metres(@camera.centimetres(20))}  "
+  counting = "Counting {@app.survey.counting.title} "
+  frame.put(0, frame.rows - 1, scale, Style { color: palette.gray })
+  frame.put(scale.char_count(), frame.rows - 1, counting, Style { bold: true })
 }

@@ -4,9 +4,10 @@ import ./plan { Plan }
 import ./reach { Comparison, Tally }
 import ./suggest { Suggestion }
 import ./town { Town }
+import ./trips { Counting }
 import ./ways { Mode, Way }
 
-pub data Model { town: Town, plan: Plan, mode: Mode, limit: Int }
+pub data Model { town: Town, plan: Plan, mode: Mode, limit: Int, counting: Counting = :to_the_bus }
 
 pub fn Model.today(self) -> Model { Model { ..self, plan: Plan { stops: @town.stops } } }
 
@@ -54,26 +55,44 @@ pub fn Model.walks_home(self) -> Map<Size, (Int, Size)> {
   best
 }
 
+// Each corner's milliseconds by the slowest walk that's counted. With no path, that's forever.
+fn Model.times(self) -> List<Int> {
+  var counted: List<Map<Size, (Int, Size)>> = [@walks()], times = List.filled(@town.corners.size, 0)
+  if @counting == :both_ways { counted.push(@walks_home()) }
+  for found in counted {
+    for corner in 0..times.size {
+      times[corner] =
+        max(times[corner], found.get(corner).map(((ms, _)) => ms) else Int.max_value())
+    }
+  }
+
+  times
+}
+
 pub fn Model.tally(self) -> Tally {
-  found = @walks()
-  var counts = Tally { at_stop: @plan.stops.map(_ => 0) }
+  (found, ways_home, times) = (@walks(), @walks_home(), @times())
+  var counts = Tally { at_stop: @plan.stops.map(_ => 0), off_at_stop: @plan.stops.map(_ => 0) }
   for home in @town.homes {
     match found.get(home.corner) {
       none => counts.cut_off += home.residents
       some((ms, _)) if ms > @limit * 60_000 => counts.too_far += home.residents
-      some((_, stop)) => counts.at_stop[stop] += home.residents
+      some(_) if times[home.corner] > @limit * 60_000 => counts.too_far_home += home.residents
+      some((_, stop)) => {
+        counts.at_stop[stop] += home.residents
+        counts.off_at_stop[ways_home[home.corner].1] += home.residents
+      }
     }
   }
 
+  if @counting == :to_the_bus { counts.off_at_stop.clear() }
   counts
 }
 
 pub fn Model.against(self, earlier: Model) -> Comparison {
-  (before, after) = (earlier.walks(), @walks())
+  (before, after) = (earlier.times(), @times())
   var counts = Comparison {}
   for home in @town.homes {
-    was = before.get(home.corner).map(((ms, _)) => ms) else Int.max_value()
-    now = after.get(home.corner).map(((ms, _)) => ms) else Int.max_value()
+    (was, now) = (before[home.corner], after[home.corner])
     if now <= @limit * 60_000 < was { counts.gain += home.residents }
     if was <= @limit * 60_000 < now { counts.lose += home.residents }
     if now < was { counts.shorter += home.residents }

@@ -38,6 +38,10 @@ fn totals(survey: Survey) {
     line("Proposal", wording.share(survey.tally), Style { bold: true })
     change_line(:gains, "Gain", survey.comparison.gain)
     change_line(:loses, "Lose", -survey.comparison.lose)
+    if survey.counting is :both_ways {
+      line("Too far home", survey.tally.too_far_home.with_commas())
+    }
+
     line("No path to a stop", survey.tally.cut_off.with_commas())
   })
 }

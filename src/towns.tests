@@ -33,6 +33,15 @@ pub fn ravine_town() -> Town {
   town
 }
 
+// Ten residents live 150 m from the stop, and 30 m above it.
+pub fn slope_town(kind: Kind) -> Town {
+  var town = sheets.read_corners("id,x,y,elevation\nA,1000,1000,0\nB,1150,1000,30")
+  sheets.add_streets(edit town, "from,to,kind\nA,B,{kind.name}")
+  sheets.add_blocks(edit town, "id,residents,corners\nb,10,B")
+  town.stops = sheets.read_stops(town, "name,corner\nAbajo,A")
+  town
+}
+
 pub const small_size = 6
 
 pub type SmallCorner = Size where it < small_size

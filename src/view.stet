@@ -91,6 +91,7 @@ fn drawing_keys(edit app: App) {
 
 fn view_keys(edit app: App) {
   if is_typed('f', "step-free") { app.toggle_step_free() }
+  if is_typed('w', "ways") { app.toggle_counting() }
   if is_typed('v') { app.next_layer() }
   if is_typed('?', "help") { app.ask(:help) }
   if is_typed('c') { app.compare() }

@@ -6,10 +6,12 @@ import ./camera { Zoom }
 import ./model { Model }
 import ./plan { Plan }
 import ./reach { Tally }
+import ./storage
 import ./survey { Survey }
 import ./town { Stop, Town }
 import ./towns {
-  SmallCorner, SmallTown, east_foot, east_rim, hilltop, ravine_town, stops_at, west_foot, west_rim,
+  SmallCorner, SmallTown, east_foot, east_rim, hilltop, ravine_town, slope_town, stops_at,
+  west_foot, west_rim,
 }
 import ./ways { Kind, Way }
 
@@ -326,6 +328,78 @@ test "each home has the color that the legend gives it" {
   expect home_colors_after("vv") == [palette.bands[4], palette.bands[0]]
 }
 
+const sample = embed "../sample/"
+
+fn sample_after(keys: Str) -> Text {
+  run_as_written()  // Failed reads and saves have their own tests.
+  for (name, bytes) in sample { Fs.files["sample/{name}"] = copy bytes }
+  var desk = Desk.new(storage.load_town("sample"))
+  desk.press(keys)
+}
+
+test "w switches between counting to the bus and both ways, in either view" {
+  expect sample_after("")
+    .contains(each("Counting to the bus", "Today 4,178", "w ways ? help q quit"))
+  expect sample_after("wfw") == sample_after("f") and sample_after("f").contains("Proposal 3,982")
+}
+
+test "counting both ways leaves out those who are too far home" {
+  screen = sample_after("w")
+  expect ["Counting both ways", "Today 3,296", "Proposal 3,296", "Too far home 882"].all(
+    text => screen.contains(text)
+  )
+  expect sample_after("wf").contains(each("Today 3,193", "Proposal 3,193", "Too far home 789"))
+}
+
+const sample_bridge = "/F4\rb/G4\r\r"
+
+test "a footbridge gains fewer residents both ways" {
+  expect sample_after(sample_bridge).contains("Gain +665")
+  expect sample_after("{sample_bridge}w")
+    .contains(each("Today 3,296", "Proposal 3,809", "Gain +513", "Lose 0", "Too far home 1,034"))
+}
+
+test "sliding a stop uphill has winners and losers both ways" {
+  expect sample_after("w/K4\r.")
+    .contains(each("to K5", "Proposal 3,595", "Gain +409", "Lose -110", "Too far home 892"))
+}
+
+test "w isn't an edit, so undoing, going back to today and opening leave it alone" {
+  screen = sample_after("sa\r{sample_bridge}w{each("u", "r", "o\r")}")
+  expect screen.contains("Counting both ways") and screen.contains("Proposal 3,296")
+  expect screen_after("wu").contains("There's nothing to undo.") and quits("wq")
+}
+
+test "like f, w works while a crossing is drawn, and not in a box" {
+  expect screen_after("b{right}w\r") == screen_after("wb{right}\r")
+  expect screen_after("{each("c", "?", "/", "s")}w{escape}") == screen_after("")
+}
+
+test "counting both ways favors the uphill candidate" {
+  ranked = [
+    "Mirador +724 1,551",
+    "Las Canchas +516 2,411",
+    "El Tanque +496 971",
+    "Clínica +151 723",
+  ]
+  screen = sample_after("wg")
+  places = ranked.filter_map(row => screen.find_bytes(row))
+  expect places.size == 4 and places.is_sorted() and screen.contains("5 min, both ways")
+  expect sample_after("wg\r").contains("Proposal 4,020")
+  expect sample_after("g\r").contains(each("Added Las Canchas.", "Gain +425"))
+}
+
+test "a way home of exactly the limit is within it" {
+  var desk = Desk.new(slope_town(:street))
+  expect desk.press("w").contains(each("Proposal 10 100%", "Too far home 0"))
+  expect desk.press("[").contains(each("Proposal 0 0%", "Too far home 10"))
+}
+
+test "those who have no path aren't too far home" {
+  var desk = Desk.new(slope_town(:stairs))
+  expect desk.press("wf").contains(each("No path to a stop 10", "Too far home 0"))
+}
+
 test "all of the help fits on a small terminal" {
   expect screen_after("?")
     .contains(each("erase a crossing that ends here", "from home to the bus."))
@@ -333,7 +407,8 @@ test "all of the help fits on a small terminal" {
 
 fn share_text(tally: Tally) -> Text {
   within = tally.at_stop.sum()
-  "{within.with_commas()} {wording.percent(within, within + tally.too_far + tally.cut_off)}"
+  everyone = within + tally.too_far + tally.too_far_home + tally.cut_off
+  "{within.with_commas()} {wording.percent(within, everyone)}"
 }
 
 fn walk_text(model: Model, corner: Size) -> Text {
@@ -348,10 +423,13 @@ fn expect_side_panel(screen: Str, model: Model, corner: Size) {
   (today, tally) = (model.today(), model.tally())
   change = model.against(today)
   expect screen.contains(" {model.mode.title}, {model.limit} min ")
+  expect screen.contains("Counting {model.counting.title}")
   expect screen.contains("│Today {share_text(today.tally())}│")
   expect screen.contains("│Proposal {share_text(tally)}│")
   expect screen.contains("Gain {wording.signed(change.gain)}│")
   expect screen.contains("Lose {wording.signed(-change.lose)}│")
+  expect screen.contains("Too far home {tally.too_far_home.with_commas()}│")
+    == (model.counting is :both_ways)
   expect screen.contains("│No path to a stop {tally.cut_off.with_commas()}│")
   expect screen.contains("│Today {walk_text(today, corner)}")
   expect screen.contains("│Proposal {walk_text(model, corner)}")
@@ -383,7 +461,7 @@ fn expect_no_longer(before: Survey, after: Survey) {
 test "whatever is pressed, the numbers match the model, and stops stay apart on the route" (
   choices: List<u8>,
 ) {
-  var desk = Desk.new(), is_step_free = false, limit = 5
+  var desk = Desk.new(), is_step_free = false, is_both_ways = false, limit = 5
   for choice in choices.first_items(40) {
     // A session that has quit would ignore the rest of the keys.
     if desk.session.has_quit() { desk.session = ui.Session.new((80, 24)) }
@@ -392,6 +470,7 @@ test "whatever is pressed, the numbers match the model, and stops stay apart on 
     (event, before) = (events[choice % events.size], desk.app)
     if before.dialog is none and event is :key(:char(key), _) {
       if key == 'f' { is_step_free = not is_step_free }
+      if key == 'w' { is_both_ways = not is_both_ways }
       if key == ']' { limit += 1 }
       if key == '[' { limit = max(limit - 1, 1) }
     }
@@ -403,6 +482,7 @@ test "whatever is pressed, the numbers match the model, and stops stay apart on 
       plan: desk.app.survey.plan,
       mode: if is_step_free { :step_free } else { :with_stairs },
       limit,
+      counting: if is_both_ways { :both_ways } else { :to_the_bus },
     }
 
     expect_walks(desk.app.survey.value, model)
@@ -431,6 +511,7 @@ type Action =
   | mark(SmallCorner)
   | accept(row: u8)
   | switch_view
+  | switch_counting
   | change_limit(is_longer: Bool)
   | undo
   | reset
@@ -454,6 +535,7 @@ fn Trial.keys_for(self, action: Action) -> Text {
       if rows == 0 { "g" } else { "g{down.repeat(row % rows)}\r" }
     }
     :switch_view => "f"
+    :switch_counting => "w"
     :change_limit(is_longer) => if is_longer { "]" } else { "[" }
     :undo => "u"
     :reset => "r"
@@ -497,7 +579,7 @@ fn Trial.edited(self, action: Action) -> Plan? {
       plan.stops.push(listed[row % listed.size].stop)
     }
     :reset => plan = Plan { stops: @model.town.stops, candidates: @model.town.candidates }
-    :switch_view | :change_limit(_) | :undo => return none
+    :switch_view | :switch_counting | :change_limit(_) | :undo => return none
   }
 
   plan
@@ -508,6 +590,9 @@ fn Trial.perform(edit self, action: Action) -> Text {
   screen = @desk.press(@keys_for(action))
   match action {
     :switch_view => @model.mode = if @model.mode is :step_free { :with_stairs } else { :step_free }
+    :switch_counting => {
+      @model.counting = if @model.counting is :both_ways { :to_the_bus } else { :both_ways }
+    }
     :change_limit(is_longer) => @model.limit = max(@model.limit + if is_longer { 1 } else { -1 }, 1)
     :undo => if @earlier.pop() is some(plan) { @model.plan = plan }
     else => if @edited(action) is some(plan) { @earlier.push(replace(edit @model.plan, plan)) }
@@ -592,10 +677,12 @@ fn expect_sheet_adds_up(sheet: Str, when: Str, model: Model) {
 
 test "on any small town, what's shown, suggested and saved follows the planner's actions" (
   small: SmallTown,
+  starts_both_ways: Bool,
   actions: [Action; 12],
 ) {
   run_as_written()  // Failed saves are storage.tests' job.
   var trial = Trial.new(small)
+  if starts_both_ways { _ = trial.perform(:switch_counting) }
   for action in actions {
     before = trial.desk.app.survey
     screen = trial.perform(action)
