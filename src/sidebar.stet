@@ -6,16 +6,25 @@ import ./palette { change_color, change_symbol }
 import ./reach { Change }
 import ./survey { Survey }
 import ./town { Stop }
+import ./trips { Trips }
 import ./walks { Walk }
 import ./wording
 
 const width = 28
 
+// It's one box, since a box for each part would leave too few rows for the stops.
 pub fn show(app: App) {
-  ui.column(width: :fixed(width), () => {
+  ui.panel("{app.survey.mode.title}, {app.survey.limit} min", width: :fixed(width), () => {
     totals(app.survey.value)
     corner(app)
     stops(app)
+  })
+}
+
+fn heading(title: Str) {
+  ui.row(gap: 1, () => {
+    ui.label(title, Style { bold: true })
+    ui.column(width: :fill, () => ui.separator())
   })
 }
 
@@ -33,17 +42,15 @@ fn change_line(change: Change, name: Str, count: Int) {
 }
 
 fn totals(survey: Survey) {
-  ui.panel("{survey.mode.title}, {survey.limit} min", () => {
-    line("Today", wording.share(survey.tally_today))
-    line("Proposal", wording.share(survey.tally), Style { bold: true })
-    change_line(:gains, "Gain", survey.comparison.gain)
-    change_line(:loses, "Lose", -survey.comparison.lose)
-    if survey.counting is :both_ways {
-      line("Too far home", survey.tally.too_far_home.with_commas())
-    }
+  line("Today", wording.share(survey.tally_today))
+  line("Proposal", wording.share(survey.tally), Style { bold: true })
+  change_line(:gains, "Gain", survey.comparison.gain)
+  change_line(:loses, "Lose", -survey.comparison.lose)
+  if survey.counting is :both_ways {
+    line("Too far home", survey.tally.too_far_home.with_commas())
+  }
 
-    line("No path to a stop", survey.tally.cut_off.with_commas())
-  })
+  line("No path to a stop", survey.tally.cut_off.with_commas())
 }
 
 fn walk_line(when: Str, walk: Walk?, stops: [Stop]) {
@@ -51,28 +58,32 @@ fn walk_line(when: Str, walk: Walk?, stops: [Stop]) {
   ui.label("{when.pad_end(8)} {wording.walking_time(found).pad_start(5)} {stops[found.stop].name}")
 }
 
+fn trip_lines(when: Str, trips: Trips, cursor: Size, stops: [Stop]) {
+  walk_line(when, trips.to_bus.from[cursor], stops)
+  if trips.home is some(home) { walk_line("  home", home.from[cursor], stops) }
+}
+
 fn corner(app: App) {
   here = app.town.corners[app.cursor]
   residents = app.town.homes.sum(home => if home.corner == app.cursor { home.residents } else { 0 })
   change = app.survey.change_at(app.cursor)
-  ui.panel("{here.id}, at {wording.metres(here.elevation)}", () => {
-    // Without colors, nothing else shows where the route goes.
-    bus = if app.town.route.has(app.cursor) { "(bus)" } else { "" }
-    line(app.town.street_names[app.cursor].join(" / "), bus)
-    line(residents.with_noun("person", "people"), change.title, Style {
-      color: change_color(change),
-    })
+  heading("{here.id}, at {wording.metres(here.elevation)}")
 
-    walk_line("Today", app.survey.trips_today.to_bus.from[app.cursor], app.town.stops)
-    walk_line("Proposal", app.survey.trips.to_bus.from[app.cursor], app.survey.plan.stops)
-  })
+  // Without colors, nothing else shows where the route goes.
+  bus = if app.town.route.has(app.cursor) { "(bus)" } else { "" }
+  line(app.town.street_names[app.cursor].join(" / "), bus)
+  line(residents.with_noun("person", "people"), change.title, Style { color: change_color(change) })
+
+  trip_lines("Today", app.survey.trips_today, app.cursor, app.town.stops)
+  trip_lines("Proposal", app.survey.trips, app.cursor, app.survey.plan.stops)
 }
 
 // The list scrolls to the stop that the cursor's corner walks to.
 fn stops(app: App) {
   listed = app.survey.plan.stops[..]
   current = app.survey.trips.to_bus.from[app.cursor]?.stop
-  ui.panel("Stops", height: :fill, () => ui.with_size((_, rows) => {
+  heading("Stops")
+  ui.with_size((_, rows) => {
     first = max((current else 0) + 1 - rows, 0)
     for number in first..min(first + rows, listed.size) {
       style = Style { color: if current == number { palette.amber } else { :usual } }
@@ -82,5 +93,5 @@ fn stops(app: App) {
         style,
       )
     }
-  }))
+  })
 }

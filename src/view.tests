@@ -351,6 +351,26 @@ test "counting both ways leaves out those who are too far home" {
   expect sample_after("wf").contains(each("Today 3,193", "Proposal 3,193", "Too far home 789"))
 }
 
+// The side panel's rows, with just a bar between them.
+fn side_panel(screen: Str) -> Text {
+  screen.split_text("│").list().chunks(2).filter_map(row => row.get(1)?.trim()).join("│")
+}
+
+test "counting both ways, the sample's stops fit on the screen, with room for another" {
+  expect side_panel(sample_after("w"))
+    .contains("1 La Capilla 436│2 Mercado 582│3 El Puente 395│4 Lechería 1,091│5 Secundaria 792")
+  expect sample_after("wg\r").contains(each("1 La Capilla 436", "6 Mirador 467"))
+}
+
+test "the side panel shows both walks, each with its own stop" {
+  (corner, walks) = each(
+    ("K6", "2:45 Secundaria│home 5:02 Secundaria"),
+    ("I3", "3:59 Lechería│home 3:36 Secundaria"),
+    ("H3", "5:28 Lechería│home 4:41 Secundaria"),
+  )
+  expect side_panel(sample_after("w/{corner}\r")).contains("Today {walks}│Proposal {walks}")
+}
+
 const sample_bridge = "/F4\rb/G4\r\r"
 
 test "a footbridge gains fewer residents both ways" {
@@ -392,6 +412,7 @@ test "counting both ways favors the uphill candidate" {
 test "a way home of exactly the limit is within it" {
   var desk = Desk.new(slope_town(:street))
   expect desk.press("w").contains(each("Proposal 10 100%", "Too far home 0"))
+  expect side_panel(desk.press(right)).contains("Proposal 2:30 Abajo│home 5:00 Abajo")
   expect desk.press("[").contains(each("Proposal 0 0%", "Too far home 10"))
 }
 
@@ -411,12 +432,18 @@ fn share_text(tally: Tally) -> Text {
   "{within.with_commas()} {wording.percent(within, everyone)}"
 }
 
-fn walk_text(model: Model, corner: Size) -> Text {
-  (ms, stop) = model.walks().get(corner) else return "no path"
+fn walk_text(model: Model, walks: Map<Size, (Int, Size)>, corner: Size) -> Text {
+  (ms, stop) = walks.get(corner) else return "no path"
   seconds = (ms + 999) / 1000
   name = model.plan.stops[stop].name
   fitted = if name.size > 11 { "{name[..10]}…" } else { "{name}" }
   "{seconds / 60}:{(seconds % 60).zero_pad(2)} {fitted}"
+}
+
+fn trip_text(model: Model, corner: Size) -> Text {
+  to_bus = walk_text(model, model.walks(), corner)
+  if model.counting is :to_the_bus { return to_bus }
+  "{to_bus}│home {walk_text(model, model.walks_home(), corner)}"
 }
 
 fn expect_side_panel(screen: Str, model: Model, corner: Size) {
@@ -431,8 +458,8 @@ fn expect_side_panel(screen: Str, model: Model, corner: Size) {
   expect screen.contains("Too far home {tally.too_far_home.with_commas()}│")
     == (model.counting is :both_ways)
   expect screen.contains("│No path to a stop {tally.cut_off.with_commas()}│")
-  expect screen.contains("│Today {walk_text(today, corner)}")
-  expect screen.contains("│Proposal {walk_text(model, corner)}")
+  expect side_panel(screen)
+    .contains("│Today {trip_text(today, corner)}│Proposal {trip_text(model, corner)}│Stops")
   for number, stop in model.plan.stops {
     expect screen.contains("│{number + 1} {stop.name} {tally.at_stop[number].with_commas()}│")
   }
