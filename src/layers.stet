@@ -34,6 +34,13 @@ fn change_swatch(change: Change, name: Str) -> Run {
 
 pub fn legend(app: App) -> List<Run> {
   match app.layer {
+    :reach if app.survey.counting is :both_ways => [
+      change_swatch(:stays_in, "in reach"),
+      change_swatch(:stays_out, "out"),
+      swatch("{palette.too_far_home_symbol} too far home  ", palette.change_color(:stays_out)),
+      change_swatch(:gains, "gains"),
+      change_swatch(:loses, "loses"),
+    ]
     :reach => [
       change_swatch(:stays_in, "in reach"),
       change_swatch(:stays_out, "out of reach"),

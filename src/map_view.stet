@@ -4,7 +4,6 @@ import ./app { App }
 import ./camera { Camera }
 import ./layers
 import ./palette
-import ./reach { Change }
 import ./sketch { Dot, Pen, Sketch }
 import ./ways { Kind, Way }
 import ./wording
@@ -22,6 +21,8 @@ pub fn draw(edit frame: Frame, app: App) {
   for way in app.town.ways { scene.draw_way(edit sketch, way) }
   scene.draw_walk(edit sketch)
   scene.draw_crossings(edit sketch)
+  scene.draw_way_home(edit sketch)
+  scene.draw_draft(edit sketch)
   scene.draw_homes(edit sketch)
   sketch.paint(edit frame)
   scene.draw_caption(edit frame)
@@ -78,19 +79,53 @@ fn Scene.draw_crossings(self, edit sketch: Sketch) {
   for way in @app.survey.plan.crossings {
     sketch.line(@dot(way.from), @dot(way.to), @pen(way.kind, palette.amber))
   }
+}
 
+// Only the steps that don't retrace the walk to the bus, so that both walks can be seen.
+fn Scene.draw_way_home(self, edit sketch: Sketch) {
+  trips = @app.survey.trips
+  retraced = Set.of(trips.to_bus.path(@app.cursor).map(step => (step.to, step.from, step.kind)))
+  for step in trips.path_home(@app.cursor) {
+    if retraced.has((step.from, step.to, step.kind)) { continue }
+    sketch.line(@dot(step.from), @dot(step.to), :symbol(palette.way_home_symbol, palette.teal))
+  }
+}
+
+fn Scene.draw_draft(self, edit sketch: Sketch) {
   if @app.draft_crossing() is some(draft) {
     sketch.line(@dot(draft.from), @dot(draft.to), @pen(draft.kind, palette.pink))
   }
 }
 
-// Where many homes share a cell, a loss is never hidden by the others.
+fn Scene.home_symbol(self, corner: Size) -> Char {
+  if @app.survey.is_marked_too_far_home(corner) { return palette.too_far_home_symbol }
+  palette.change_symbol(@app.survey.change_at(corner))
+}
+
+// A candidate's mark hides its corner's home, unless that's too far home. Then they're side by
+// side.
+fn Scene.is_beside_candidate(self, corner: Size) -> Bool {
+  @app.survey.is_marked_too_far_home(corner)
+    and @app.survey.plan.candidates.any(candidate => candidate.corner == corner)
+}
+
+// Where many homes share a cell, a later symbol covers an earlier one, so a loss is never hidden.
+const home_symbols = [
+  palette.change_symbol(:stays_out),
+  palette.too_far_home_symbol,
+  palette.change_symbol(:stays_in),
+  palette.change_symbol(:gains),
+  palette.change_symbol(:loses),
+]
+
 fn Scene.draw_homes(self, edit sketch: Sketch) {
-  for change in [Change.stays_out, :stays_in, :gains, :loses] {
-    for home in @app.town.homes {
-      if home.residents > 0 and @app.survey.change_at(home.corner) == change {
-        sketch.plot(@dot(home.corner), :symbol(palette.change_symbol(change), @color(home.corner)))
-      }
+  symbols = @app.town.homes.map(home => @home_symbol(home.corner))
+  for symbol in home_symbols {
+    for at, home in @app.town.homes {
+      if symbols[at] != symbol or home.residents == 0 { continue }
+      var dot = @dot(home.corner)
+      if @is_beside_candidate(home.corner) { dot.x += 2 }
+      sketch.plot(dot, :symbol(symbol, @color(home.corner)))
     }
   }
 }
@@ -114,6 +149,8 @@ fn Scene.draw_cursor(self, edit frame: Frame) {
   (column, row) = @dot(@app.cursor).cell()
   width = if @app.survey.plan.stop_at(@app.cursor) is some(number) {
     "{number + 1}".size
+  } else if @is_beside_candidate(@app.cursor) {
+    2
   } else {
     1
   }
@@ -122,10 +159,13 @@ fn Scene.draw_cursor(self, edit frame: Frame) {
   frame.put(column + width, row, "]", palette.cursor_style)
 }
 
-// The scale, and which counting is on.
+// The scale, which counting is on, and how the way home is drawn.
 fn Scene.draw_caption(self, edit frame: Frame) {
   scale = "├─────────┤ {wording.metres(@camera.centimetres(20))}  "
   counting = "Counting {@app.survey.counting.title} "
   frame.put(0, frame.rows - 1, scale, Style { color: palette.gray })
-  frame.put(scale.char_count(), frame.rows - 1, counting, Style { bold: true })
+  frame.append(counting, Style { bold: true })
+  if @app.survey.counting is :both_ways {
+    frame.append(" {palette.way_home_symbol} way home ", Style { color: palette.teal })
+  }
 }

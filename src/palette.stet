@@ -9,6 +9,7 @@ pub const blue: Color = :numbered(33)
 pub const gray: Color = :numbered(244)
 pub const amber: Color = :numbered(214)
 pub const pink: Color = :numbered(170)
+pub const teal: Color = :numbered(37)
 pub const ravine: Color = :numbered(94)
 pub const route: Color = :numbered(237)
 
@@ -32,3 +33,6 @@ pub table change_symbol(change: Change) -> Char {
   :stays_in  => '●'
   :stays_out => '○'
 }
+
+pub const too_far_home_symbol: Char = '◐'
+pub const way_home_symbol: Char = '+'

@@ -67,12 +67,18 @@ fn corner(app: App) {
   here = app.town.corners[app.cursor]
   residents = app.town.homes.sum(home => if home.corner == app.cursor { home.residents } else { 0 })
   change = app.survey.change_at(app.cursor)
+  standing: Text = if app.survey.is_marked_too_far_home(app.cursor) {
+    "{palette.too_far_home_symbol} too far home"
+  } else {
+    change.title
+  }
+
   heading("{here.id}, at {wording.metres(here.elevation)}")
 
   // Without colors, nothing else shows where the route goes.
   bus = if app.town.route.has(app.cursor) { "(bus)" } else { "" }
   line(app.town.street_names[app.cursor].join(" / "), bus)
-  line(residents.with_noun("person", "people"), change.title, Style { color: change_color(change) })
+  line(residents.with_noun("person", "people"), standing, Style { color: change_color(change) })
 
   trip_lines("Today", app.survey.trips_today, app.cursor, app.town.stops)
   trip_lines("Proposal", app.survey.trips, app.cursor, app.survey.plan.stops)

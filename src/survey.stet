@@ -56,6 +56,15 @@ pub fn Survey.change_at(self, corner: Size) -> Change {
   reach.change(@trips_today.slower(corner), @trips.slower(corner), @limit)
 }
 
+// A loss matters more, so a corner that loses the bus is marked as that instead.
+pub fn Survey.is_marked_too_far_home(self, corner: Size) -> Bool {
+  claim result == (reach.is_too_far_home(corner, @trips, @limit) and @change_at(corner) != :loses)
+
+  @trips.home is not none
+    and reach.is_within(@trips.to_bus.from[corner], @limit)
+    and @change_at(corner) is :stays_out
+}
+
 // Everyone who had a walk by the other's plan has one by this plan, which takes no longer. That
 // goes for each way that's counted.
 pub spec fn Survey.is_no_worse_than(self, other: Survey) -> Bool {

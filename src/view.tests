@@ -314,7 +314,7 @@ fn home_colors_after(keys: Str) -> List<tui.Color> {
   desk.press(keys)
   map_view.draw(edit frame, desk.app)
   frame.runs()[0]
-    .filter(run => ["●", "○", "▲", "▼"].any(symbol => run.text.contains(symbol)))
+    .filter(run => ["●", "○", "◐", "▲", "▼"].any(symbol => run.text.contains(symbol)))
     .map(run => run.style.color)
 }
 
@@ -326,6 +326,21 @@ test "each home has the color that the legend gives it" {
   expect home_colors_after("v[[[[") == [palette.bands[3], palette.bands[4]]
   expect home_colors_after("vf") == [palette.gray, palette.bands[4]]
   expect home_colors_after("vv") == [palette.bands[4], palette.bands[0]]
+}
+
+test "counting both ways, the colors go by the slower walk" {
+  expect home_colors_after("[[")[0] == palette.blue and home_colors_after("[[w")[0] == palette.gray
+  expect home_colors_after("wv") == [palette.bands[1], palette.bands[4]]
+}
+
+test "a home that's too far home has its own symbol, which the legend gives" {
+  expect screen_after("w[[")
+    .contains(each("◐≡≡[1] ○", "● in reach ○ out ◐ too far home ▲ gains ▼ loses ╭"))
+  expect not screen_after("[[").contains("◐")
+}
+
+test "a home that loses the bus is marked so, and still counts as too far home" {
+  expect screen_after("w]]]]]./hilltop\r").contains(each("[▼]", "Too far home 7", "loses the bus"))
 }
 
 const sample = embed "../sample/"
@@ -369,6 +384,41 @@ test "the side panel shows both walks, each with its own stop" {
     ("H3", "5:28 Lechería│home 4:41 Secundaria"),
   )
   expect side_panel(sample_after("w/{corner}\r")).contains("Today {walks}│Proposal {walks}")
+}
+
+test "a candidate doesn't hide a home that's too far home" {
+  expect sample_after("w/K6\r").contains(each("[◇◐]", "102 people ◐ too far home"))
+  expect sample_after("w").contains("◇◐")
+}
+
+test "a corner whose slower walk is to the bus has the usual symbols" {
+  expect sample_after("w/I3\r").contains(each("[●]", "people within reach"))
+  expect sample_after("w/H3\r").contains(each("[○]", "people out of reach"))
+}
+
+// What the map draws in this color, above its caption.
+fn Desk.drawn_in(self, color: tui.Color) -> Text {
+  var frame = tui.Frame.new((52, 21))
+  map_view.draw(edit frame, @app)
+  frame.runs()[..20]
+    .flat_map(runs => runs.filter(run => run.style.color == color))
+    .map(run => run.text)
+    .join("")
+}
+
+// Corner 3 is 65 seconds down to corner 0, and 120 back up. Corner 4 is 80 seconds either way.
+test "the way home is drawn apart from the walk to the bus, only where they differ" {
+  var town =
+    SmallTown { ways: [(3, 0, :street), (3, 4, :street)], homes: [(3, 1)], stops: [0, 4] }.build()
+  town.ways[1].length = 100_00
+  var desk = Desk.new(town)
+  desk.press("/3\r")
+  to_bus = desk.drawn_in(palette.pink)
+  expect to_bus.char_count() > "[]".size and desk.drawn_in(palette.teal) == ""
+  expect desk.press("w").contains("++++2")
+  expect desk.drawn_in(palette.pink) == to_bus and desk.drawn_in(palette.teal).starts_with("++++")
+  desk.press("/4\rx/3\r")
+  expect desk.drawn_in(palette.pink) == to_bus and desk.drawn_in(palette.teal) == ""
 }
 
 const sample_bridge = "/F4\rb/G4\r\r"
