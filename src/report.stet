@@ -6,6 +6,7 @@ import ./plan { Plan }
 import ./reach { Minutes }
 import ./survey { Survey }
 import ./town { Stop, Town }
+import ./trips { Counting }
 import ./walks { Walk }
 import ./wording
 
@@ -14,39 +15,70 @@ const page_width = 74
 const name_width = 40
 
 // A comparison always has both views, so that a gain by stairs can't hide a loss without them.
-pub type Report { town: read Town, plan: read Plan, views: [Survey; 2] }
-  claim @views[0].mode is :with_stairs and @views[1].mode is :step_free
-  claim @views[0].limit == @views[1].limit
-  claim every view in @views { view.plan == @plan and view.is_of(@town) }
+// It has both countings too, and so doesn't depend on which is on.
+pub type Report { town: read Town, plan: read Plan, to_bus: Views, both_ways: Views }
+  claim are_views_of(@to_bus, @town, @plan, :to_the_bus)
+  claim are_views_of(@both_ways, @town, @plan, :both_ways)
+  claim @to_bus[0].limit == @both_ways[0].limit
 
-pub fn Report.new(town: Town, plan: Plan, limit: Minutes) -> Report {
-  claim identical(result.town, town), result.plan == plan, result.views[0].limit == limit
+type Views = [Survey; 2]
 
-  views = [
-    Survey.new(town, plan, :with_stairs, limit, :to_the_bus),
-    Survey.new(town, plan, :step_free, limit, :to_the_bus),
-  ]
-  Report { town, plan, views }
+spec fn are_views_of(views: Views, town: Town, plan: Plan, counting: Counting) -> Bool {
+  views[0].mode is :with_stairs
+    and views[1].mode is :step_free
+    and views[0].limit == views[1].limit
+    and every view in views {
+      view.plan == plan and view.counting == counting and view.is_of(town)
+    }
 }
 
-fn Report.row(self, title: Str, cell: fn(Survey) -> Text) -> List<Text> {
-  [title, cell(@views[0]), cell(@views[1])]
+pub fn Report.new(town: Town, plan: Plan, limit: Minutes) -> Report {
+  claim identical(result.town, town), result.plan == plan, result.to_bus[0].limit == limit
+
+  with_stairs = Survey.new(town, plan, :with_stairs, limit, :both_ways)
+  step_free = Survey.new(town, plan, :step_free, limit, :both_ways)
+  to_bus = [with_stairs.to_the_bus(town), step_free.to_the_bus(town)]
+  Report { town, plan, to_bus, both_ways: [with_stairs, step_free] }
+}
+
+fn row(views: Views, title: Str, cell: fn(Survey) -> Text) -> List<Text> {
+  [title, cell(views[0]), cell(views[1])]
+}
+
+// The summary scrolls, so each part names its counting and its columns.
+fn heading(views: Views, title: Str) -> List<Text> {
+  row(views, "{title}, {views[0].counting.title}", view => view.mode.title)
+}
+
+fn reach_rows(views: Views) -> List<List<Text>> {
+  [
+    heading(views, "Residents within {views[0].limit} min"),
+    row(views, "  Today", view => wording.share(view.tally_today)),
+    row(views, "  Proposal", view => wording.share(view.tally)),
+    row(views, "  Gain the bus", view => wording.signed(view.comparison.gain)),
+    row(views, "  Lose the bus", view => wording.signed(-view.comparison.lose)),
+    [],
+    ["Of all {views[0].tally.everyone().with_commas()} residents, {views[0].counting.title}"],
+    row(views, "  Walk less", view => view.comparison.shorter.with_commas()),
+    row(views, "  Walk more", view => view.comparison.longer.with_commas()),
+  ]
 }
 
 fn Report.total_rows(self) -> List<List<Text>> {
-  [
-    @row("Residents within {@views[0].limit} min", view => view.mode.title),
-    @row("  Today", view => wording.share(view.tally_today)),
-    @row("  Proposal", view => wording.share(view.tally)),
-    @row("  Gain the bus", view => wording.signed(view.comparison.gain)),
-    @row("  Lose the bus", view => wording.signed(-view.comparison.lose)),
+  no_path = [
+    row(@to_bus, "  No path today", view => view.tally_today.cut_off.with_commas()),
+    row(@to_bus, "  No path in the proposal", view => view.tally.cut_off.with_commas()),
     [],
-    ["Of all {@views[0].tally.everyone().with_commas()} residents"],
-    @row("  Walk less", view => view.comparison.shorter.with_commas()),
-    @row("  Walk more", view => view.comparison.longer.with_commas()),
-    @row("  No path today", view => view.tally_today.cut_off.with_commas()),
-    @row("  No path in the proposal", view => view.tally.cut_off.with_commas()),
   ]
+  too_far_home = [
+    row(@both_ways, "  Too far home today", view => view.tally_today.too_far_home.with_commas()),
+    row(
+      @both_ways,
+      "  Too far home in the proposal",
+      view => view.tally.too_far_home.with_commas(),
+    ),
+  ]
+  reach_rows(@to_bus) + no_path + reach_rows(@both_ways) + too_far_home
 }
 
 fn indented_lines(text: Str, columns: Int) -> List<Text> {
@@ -61,15 +93,16 @@ fn indented_lines(text: Str, columns: Int) -> List<Text> {
 
 fn Report.stop_rows(
   self,
+  views: Views,
   title: Str,
   stops: [Stop],
   count: fn(Survey, Size) -> Int,
 ) -> List<List<Text>> {
-  var rows: List<List<Text>> = [[], [title]]
+  var rows: List<List<Text>> = [[], heading(views, title)]
   for number, stop in stops {
     for at, line in indented_lines("{stop.name} ({@town.corners[stop.corner].id})", name_width) {
       rows.push(
-        if at == 0 { @row(line, view => count(view, number).with_commas()) } else { [line] }
+        if at == 0 { row(views, line, view => count(view, number).with_commas()) } else { [line] }
       )
     }
   }
@@ -79,8 +112,37 @@ fn Report.stop_rows(
 
 pub fn Report.summary(self) -> Text {
   rows = @total_rows()
-    + @stop_rows("Today's stops", @town.stops, (view, stop) => view.tally_today.at_stop[stop])
-    + @stop_rows("Proposed stops", @plan.stops, (view, stop) => view.tally.at_stop[stop])
+    + @stop_rows(
+      @to_bus,
+      "Today's stops",
+      @town.stops,
+      (view, stop) => view.tally_today.at_stop[stop],
+    )
+    + @stop_rows(@to_bus, "Proposed stops", @plan.stops, (view, stop) => view.tally.at_stop[stop])
+    + @stop_rows(
+      @both_ways,
+      "Board at today's stops",
+      @town.stops,
+      (view, stop) => view.tally_today.at_stop[stop],
+    )
+    + @stop_rows(
+      @both_ways,
+      "Get off at today's stops",
+      @town.stops,
+      (view, stop) => view.tally_today.off_at_stop[stop],
+    )
+    + @stop_rows(
+      @both_ways,
+      "Board at proposed stops",
+      @plan.stops,
+      (view, stop) => view.tally.at_stop[stop],
+    )
+    + @stop_rows(
+      @both_ways,
+      "Get off at proposed stops",
+      @plan.stops,
+      (view, stop) => view.tally.off_at_stop[stop],
+    )
   var text = unicode.format_table(rows, [:left, :right, :right])
   if not @plan.crossings.is_empty() { text.add("\nProposed crossings\n") }
   for way in @plan.crossings {
@@ -111,7 +173,7 @@ pub fn Report.homes_sheet(self) -> Text {
     stop_corner_today stop_corner_proposed
     """
   sheet.write_row(headings.words().map(heading => "{heading}"))
-  for view in @views {
+  for view in @to_bus {
     for home in @town.homes {
       corner = home.corner
       who: List<Text> = [view.mode.name, home.block, @town.corners[corner].id, "{home.residents}"]

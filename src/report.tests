@@ -13,23 +13,47 @@ test "the summary shows a loss that only the step-free view has" {
   town = ravine_town()
   plan = moved_with_stairs(town)
   expect Report.new(town, plan, 5).summary() == """
-    Residents within 5 min     With stairs  Step-free
-      Today                       107  72%   100  68%
-      Proposal                    147 100%    40  27%
-      Gain the bus                     +40        +40
-      Lose the bus                       0       -100
+    Residents within 5 min, to the bus    With stairs  Step-free
+      Today                                  107  72%   100  68%
+      Proposal                               147 100%    40  27%
+      Gain the bus                                +40        +40
+      Lose the bus                                  0       -100
 
-    Of all 147 residents
-      Walk less                         40         40
-      Walk more                        107        100
-      No path today                      0          7
-      No path in the proposal            0          7
+    Of all 147 residents, to the bus
+      Walk less                                    40         40
+      Walk more                                   107        100
+      No path today                                 0          7
+      No path in the proposal                       0          7
 
-    Today's stops
-      Mercado (west_rim)               107        100
+    Residents within 5 min, both ways     With stairs  Step-free
+      Today                                  107  72%   100  68%
+      Proposal                               147 100%    40  27%
+      Gain the bus                                +40        +40
+      Lose the bus                                  0       -100
 
-    Proposed stops
-      Orilla (east_rim)                147         40
+    Of all 147 residents, both ways
+      Walk less                                    40         40
+      Walk more                                   107        100
+      Too far home today                            0          0
+      Too far home in the proposal                  0          0
+
+    Today's stops, to the bus             With stairs  Step-free
+      Mercado (west_rim)                          107        100
+
+    Proposed stops, to the bus            With stairs  Step-free
+      Orilla (east_rim)                           147         40
+
+    Board at today's stops, both ways     With stairs  Step-free
+      Mercado (west_rim)                          107        100
+
+    Get off at today's stops, both ways   With stairs  Step-free
+      Mercado (west_rim)                          107        100
+
+    Board at proposed stops, both ways    With stairs  Step-free
+      Orilla (east_rim)                           147         40
+
+    Get off at proposed stops, both ways  With stairs  Step-free
+      Orilla (east_rim)                           147         40
 
     Proposed crossings
       stairs from west_rim to east_rim: 50 m, slope 0%

@@ -44,6 +44,29 @@ pub fn Survey.new(
 
   trips_today = Trips.new(Plan.today(town).walks(town, mode), counting)
   trips = Trips.new(plan.walks(town, mode), counting)
+  Survey.counted(town, plan, mode, limit, counting, trips_today, trips)
+}
+
+// The same survey, counting only to the bus. It saves searching again.
+pub fn Survey.to_the_bus(self, town: Town) -> Survey {
+  proved require @is_of(town)
+  claim result.plan == @plan, result.mode == @mode, result.limit == @limit
+  claim result.counting is :to_the_bus, result.is_of(town)
+
+  trips_today = Trips.new(@trips_today.to_bus, :to_the_bus)
+  trips = Trips.new(@trips.to_bus, :to_the_bus)
+  Survey.counted(town, @plan, @mode, @limit, :to_the_bus, trips_today, trips)
+}
+
+fn Survey.counted(
+  town: Town,
+  plan: Plan,
+  mode: Mode,
+  limit: Minutes,
+  counting: Counting,
+  take trips_today: Trips,
+  take trips: Trips,
+) -> Survey {
   tally_today = reach.tally(town.homes, trips_today, limit)
   tally = reach.tally(town.homes, trips, limit)
   comparison = reach.compare(town.homes, trips_today, trips, limit)

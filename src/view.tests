@@ -13,7 +13,8 @@ import ./towns {
   SmallCorner, SmallTown, east_foot, east_rim, hilltop, ravine_town, slope_town, stops_at,
   west_foot, west_rim,
 }
-import ./ways { Kind, Way }
+import ./trips { Counting }
+import ./ways { Kind, Mode, Way }
 
 with Fs, Disk, FileInfo, FileControl = FakeDisk.new(), Process = FakeProcess.new()
 
@@ -224,14 +225,14 @@ test "however long a name or an id is, all of a notice and of the comparison can
   town.stops[0].name = (if has_spaces { "ñ " } else { "ñ" }).repeat(name_length).trim()
   town.corners[west_rim].id = "w".repeat(id_length)
   var desk = Desk.new(town)
-  desk.session.resize((80, 60))
+  desk.session.resize((80, 130))
   screen = desk.press("b{right}\r")
   expect screen.replace(" ", "").contains(desk.app.notice.replace(" ", ""))
 
   page = desk.press("c")
   some(:comparison(summary)) = desk.app.dialog else panic("c opens the comparison")
   for line in summary.lines() { expect page.contains(line.words().list().join(" ")) }
-  expect summary.count("ñ") == 2 * name_length
+  expect summary.count("ñ") == 6 * name_length  // There are six lists of stops.
 }
 
 test "a proposal is saved with its comparison" {
@@ -457,6 +458,45 @@ test "counting both ways favors the uphill candidate" {
   expect places.size == 4 and places.is_sorted() and screen.contains("5 min, both ways")
   expect sample_after("wg\r").contains("Proposal 4,020")
   expect sample_after("g\r").contains(each("Added Las Canchas.", "Gain +425"))
+}
+
+fn saved(name: Str, file: Str) -> Text { Fs.files["map/proposals/{name}/{file}"].utf8_lossy() }
+
+// The words of one part of proposal a's comparison.
+fn saved_part(heading: Str) -> Text {
+  summary = saved("a", "comparison.txt")
+  part = summary.split_text("\n\n").first_where(each => each.starts_with(heading))
+    else panic("the comparison has each part")
+  part.words().list().join(" ")
+}
+
+test "the comparison says who walks less and more by each counting" {
+  _ = sample_after("w/K4\r.sa\r")
+  expect saved_part("Of all 7,685 residents, both ways").contains(each("less 2,490", "more 1,042"))
+  expect saved_part("Of all 7,685 residents, to the bus").contains(each("less 2,190", "more 384"))
+}
+
+test "the comparison has both countings, and where people board and get off" {
+  _ = sample_after("/K8\rasa\r")
+  for (heading, rows) in [
+    ("Residents within 5 min, to the bus", "Today 4,178;Proposal 4,552"),
+    ("Residents within 5 min, both ways", "Today 3,296;Proposal 4,020"),
+    ("Of all 7,685 residents, both ways", "home today 882;home in the proposal 532"),
+    ("Board at proposed stops", "Lechería (J1) 1,091;Secundaria (K4) 1,049;Mirador (K8) 467"),
+    ("Get off at proposed stops", "Lechería (J1) 648;Secundaria (K4) 1,235;Mirador (K8) 724"),
+  ] {
+    for row in rows.split(';') { expect saved_part(heading).contains(row) }
+  }
+}
+
+test "the comparison scrolls to its end on a small terminal" {
+  expect sample_after("wg\rc{down.repeat(80)}").contains("Mirador (K8) 724")
+}
+
+test "the comparison is the same whichever counting is on" {
+  expect sample_after("/K8\rasa\rwsb\r").contains("Counting both ways")
+  file = each("comparison.txt", "comparison.csv")
+  expect saved("a", file) == saved("b", file)
 }
 
 test "a way home of exactly the limit is within it" {
@@ -699,36 +739,52 @@ fn expect_suggestions(screen: Str, model: Model) {
 }
 
 fn expect_comparison(text: Str, model: Model) {
-  rows = text.lines().map(line => line.words().list().join(" "))
-  views = [Model { ..model, mode: :with_stairs }, Model { ..model, mode: :step_free }]
-  (today, proposal) = (views.map(view => view.today().tally()), views.map(view => view.tally()))
-  changes = views.map(view => view.against(view.today()))
-  var expected: List<(Text, List<Text>)> = [
-    ("Residents within {model.limit} min", ["With stairs", "Step-free"]),
-    ("Today", today.map(share_text)),
-    ("Proposal", proposal.map(share_text)),
-    ("Gain the bus", changes.map(change => wording.signed(change.gain))),
-    ("Lose the bus", changes.map(change => wording.signed(-change.lose))),
-    ("Of all", [model.town.homes.sum(home => home.residents).with_commas(), "residents"]),
-    ("Walk less", changes.map(change => change.shorter.with_commas())),
-    ("Walk more", changes.map(change => change.longer.with_commas())),
-    ("No path today", today.map(tally => tally.cut_off.with_commas())),
-    ("No path in the proposal", proposal.map(tally => tally.cut_off.with_commas())),
-  ]
-  for (title, stops, tallies) in [
-    ("Today's", model.town.stops, today),
-    ("Proposed", model.plan.stops, proposal),
+  views: List<Text> = ["With stairs", "Step-free"]
+  everyone = model.town.homes.sum(home => home.residents).with_commas()
+  var totals = List<(Text, List<Text>)>(), by_stop = List<(Text, List<Text>)>()
+  for (counting, label) in [
+    (Counting.to_the_bus, "to the bus"),
+    (Counting.both_ways, "both ways"),
   ] {
-    expected.push((title, ["stops"]))
-    for number, stop in stops {
-      expected.push(
-        ("{stop.name} ({stop.corner})", tallies.map(tally => tally.at_stop[number].with_commas()))
-      )
+    models = Mode.all.map(mode => Model { ..model, mode, counting })
+    (today, proposal) = (models.map(view => view.today().tally()), models.map(view => view.tally()))
+    changes = models.map(view => view.against(view.today()))
+    totals.append([
+      ("Residents within {model.limit} min, {label}", views),
+      ("Today", today.map(share_text)),
+      ("Proposal", proposal.map(share_text)),
+      ("Gain the bus", changes.map(change => wording.signed(change.gain))),
+      ("Lose the bus", changes.map(change => wording.signed(-change.lose))),
+      ("Of all {everyone} residents,", [label]),
+      ("Walk less", changes.map(change => change.shorter.with_commas())),
+      ("Walk more", changes.map(change => change.longer.with_commas())),
+    ])
+    for (when, title, stops, tallies) in [
+      ("today", "Today's stops", model.town.stops, today),
+      ("in the proposal", "Proposed stops", model.plan.stops, proposal),
+    ] {
+      var lists = List<(Text, List<List<Int>>)>()
+      if counting is :to_the_bus {
+        totals.push(("No path {when}", tallies.map(tally => tally.cut_off.with_commas())))
+        lists.push((title, tallies.map(tally => tally.at_stop)))
+      } else {
+        totals.push(("Too far home {when}", tallies.map(tally => tally.too_far_home.with_commas())))
+        lists.push(("Board at {title.lower_ascii()}", tallies.map(tally => tally.at_stop)))
+        lists.push(("Get off at {title.lower_ascii()}", tallies.map(tally => tally.off_at_stop)))
+      }
+
+      for (heading, counts) in lists {
+        by_stop.push(("{heading}, {label}", views))
+        for number, stop in stops {
+          by_stop.push(("{stop.name} ({stop.corner})", counts.map(at => at[number].with_commas())))
+        }
+      }
     }
   }
 
-  expect rows.filter(row => not row.is_empty()).first_items(expected.size)
-    == expected.map(((title, cells)) => "{title} {cells.join(" ")}")
+  expected = (totals + by_stop).map(((title, cells)) => "{title} {cells.join(" ")}")
+  rows = text.lines().map(line => line.words().list().join(" "))
+  expect rows.filter(row => not row.is_empty()).first_items(expected.size) == expected
 }
 
 // Adding up the sheet's rows by their stop's corner gives each corner's own residents.
