@@ -165,15 +165,28 @@ fn Report.stop_corner(self, walk: Walk?, stops: [Stop]) -> Text {
   @town.corners[stops[found.stop].corner].id
 }
 
+fn Report.way_home_cells(self, walk: Walk?, stops: [Stop]) -> List<Text> {
+  found = walk else return ["", ""]
+  ["{wording.seconds(found)}", @stop_corner(found, stops)]
+}
+
+fn Report.both_ways_cells(self, view: Survey, corner: Size) -> List<Text> {
+  @way_home_cells(view.trips_today.way_home(corner), @town.stops)
+    + @way_home_cells(view.trips.way_home(corner), @plan.stops)
+    + [view.change_at(corner).name]
+}
+
 // A row for each corner of each block, in each view.
 pub fn Report.homes_sheet(self) -> Text {
   var sheet = csv.Writer.for_people(',')
   headings = """
     view block corner residents stop_today seconds_today stop_proposed seconds_proposed change
     stop_corner_today stop_corner_proposed
+    home_seconds_today home_stop_corner_today home_seconds_proposed home_stop_corner_proposed
+    change_both_ways
     """
   sheet.write_row(headings.words().map(heading => "{heading}"))
-  for view in @to_bus {
+  for number, view in @to_bus {
     for home in @town.homes {
       corner = home.corner
       who: List<Text> = [view.mode.name, home.block, @town.corners[corner].id, "{home.residents}"]
@@ -183,7 +196,10 @@ pub fn Report.homes_sheet(self) -> Text {
         @stop_corner(view.trips_today.to_bus.from[corner], @town.stops),
         @stop_corner(view.trips.to_bus.from[corner], @plan.stops),
       ]
-      sheet.write_row(who + today + proposed + [view.change_at(corner).name] + stop_corners)
+      both_ways = @both_ways_cells(@both_ways[number], corner)
+      sheet.write_row(
+        who + today + proposed + [view.change_at(corner).name] + stop_corners + both_ways
+      )
     }
   }
 

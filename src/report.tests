@@ -1,4 +1,4 @@
-import ./towns { east_rim, ravine_town, west_rim }
+import ./towns { east_rim, ravine_town, slope_town, west_rim }
 import ./ways { Way }
 
 // The stop moves across the ravine, and new stairs lead to it.
@@ -65,11 +65,35 @@ test "the sheet has each home's walk in both views" {
   town = ravine_town()
   plan = moved_with_stairs(town)
   expect Report.new(town, plan, 5).homes_sheet().lines()[1..] == [
-    "with_stairs,w,west_rim,100,Mercado,0,Orilla,80,stays_in,west_rim,east_rim",
-    "with_stairs,e,east_rim,40,Mercado,1000,Orilla,0,gains,west_rim,east_rim",
-    "with_stairs,h,hilltop,7,Mercado,110,Orilla,190,stays_in,west_rim,east_rim",
-    "step_free,w,west_rim,100,Mercado,0,Orilla,1000,loses,west_rim,east_rim",
-    "step_free,e,east_rim,40,Mercado,1000,Orilla,0,gains,west_rim,east_rim",
-    "step_free,h,hilltop,7,,,,,stays_out,,",
+    "with_stairs,w,west_rim,100,Mercado,0,Orilla,80,stays_in,west_rim,east_rim"
+      + ",0,west_rim,80,east_rim,stays_in",
+    "with_stairs,e,east_rim,40,Mercado,1000,Orilla,0,gains,west_rim,east_rim"
+      + ",1000,west_rim,0,east_rim,gains",
+    "with_stairs,h,hilltop,7,Mercado,110,Orilla,190,stays_in,west_rim,east_rim"
+      + ",200,west_rim,280,east_rim,stays_in",
+    "step_free,w,west_rim,100,Mercado,0,Orilla,1000,loses,west_rim,east_rim"
+      + ",0,west_rim,1000,east_rim,loses",
+    "step_free,e,east_rim,40,Mercado,1000,Orilla,0,gains,west_rim,east_rim"
+      + ",1000,west_rim,0,east_rim,gains",
+    "step_free,h,hilltop,7,,,,,stays_out,,,,,,,stays_out",
+  ]
+}
+
+test "the sheet's columns for the way home come last" {
+  (town, plan) = (ravine_town(), Plan { stops: [] })
+  sheet = Report.new(town, plan, 5).homes_sheet()
+  expect sheet.starts_with("\u{feff}")
+  expect sheet.lines()[0]
+    == "view,block,corner,residents,stop_today,seconds_today,stop_proposed,seconds_proposed"
+      + ",change,stop_corner_today,stop_corner_proposed,home_seconds_today,home_stop_corner_today"
+      + ",home_seconds_proposed,home_stop_corner_proposed,change_both_ways"
+}
+
+test "a home that only stairs lead to has no way home in the step-free view" {
+  town = slope_town(:stairs)
+  plan = Plan.today(town)
+  expect Report.new(town, plan, 5).homes_sheet().lines()[1..] == [
+    "with_stairs,b,B,10,Abajo,270,Abajo,270,stays_in,A,A,420,A,420,A,stays_out",
+    "step_free,b,B,10,,,,,stays_out,,,,,,,stays_out",
   ]
 }

@@ -489,6 +489,17 @@ test "the comparison has both countings, and where people board and get off" {
   }
 }
 
+test "the saved sheet has the way home, and the change both ways" {
+  _ = sample_after("/K8\rasa\r")
+  sheet = saved("a", "comparison.csv")
+  rows =
+    sheet.lines().filter(row => row.starts_with("with_stairs") and row.split(',').get(2) == "K6")
+  expect not rows.is_empty()
+  for row in rows {
+    expect row.ends_with("Secundaria,165,Secundaria,165,stays_in,K4,K4,302,K4,169,K8,gains")
+  }
+}
+
 test "the comparison scrolls to its end on a small terminal" {
   expect sample_after("wg\rc{down.repeat(80)}").contains("Mirador (K8) 724")
 }
@@ -557,10 +568,15 @@ fn expect_side_panel(screen: Str, model: Model, corner: Size) {
 
 // In the step-free view, the model's usable ways have no stairs.
 fn expect_walks(survey: Survey, model: Model) {
-  (quickest, usable) = (model.walks(), model.usable_ways())
+  (quickest, quickest_home, usable) = (model.walks(), model.walks_home(), model.usable_ways())
   for corner, walk in survey.trips.to_bus.from {
     expect walk.map(found => (found.ms, found.stop)) == quickest.get(corner)
-    for step in survey.trips.to_bus.path(corner) {
+    if model.counting is :both_ways {
+      way_home = survey.trips.way_home(corner)
+      expect way_home.map(found => (found.ms, found.stop)) == quickest_home.get(corner)
+    }
+
+    for step in survey.trips.to_bus.path(corner) + survey.trips.path_home(corner) {
       expect usable.any(
         way => way.kind == step.kind and way.ends_at(step.from) and way.ends_at(step.to)
       )
@@ -572,6 +588,11 @@ fn expect_no_longer(before: Survey, after: Survey) {
   for corner, walk in before.trips.to_bus.from {
     was = walk else continue
     expect after.trips.to_bus.from[corner] is some(now) and now.ms <= was.ms
+  }
+
+  for corner in 0..before.trips.to_bus.from.size {
+    was = before.trips.way_home(corner) else continue
+    expect after.trips.way_home(corner) is some(now) and now.ms <= was.ms
   }
 }
 

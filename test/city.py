@@ -80,19 +80,21 @@ def walking_ms(start, end, kind):
     return round(1000 * (on_the_flat + 6 * max(rise, 0) + 2 * max(-rise - length / 10, 0)))
 
 
-def quickest(corners, ways, stops):
-    """Returns the stop's name and the seconds, as they're saved, for each corner that has a walk."""
-    arriving = {corner: [] for corner in corners}
+def quickest(corners, ways, stops, is_home):
+    """Returns the stop and the seconds, as they're saved, for each corner that has a walk. That's the
+    stop's name for a walk to the bus, and its corner for a walk home."""
+    steps = {corner: [] for corner in corners}
     for a, b, kind in ways:
-        arriving[b].append((a, walking_ms(corners[a], corners[b], kind)))
-        arriving[a].append((b, walking_ms(corners[b], corners[a], kind)))
+        forth, back = walking_ms(corners[a], corners[b], kind), walking_ms(corners[b], corners[a], kind)
+        steps[a].append((b, forth if is_home else back))
+        steps[b].append((a, back if is_home else forth))
     found, queue = {}, [(0, number, corner) for number, (_, corner) in enumerate(stops)]
     while queue:
         ms, number, corner = heapq.heappop(queue)
         if corner not in found:
-            found[corner] = (stops[number][0], str(math.ceil(ms / 1000)))
-            for start, step in arriving[corner]:
-                heapq.heappush(queue, (ms + step, number, start))
+            found[corner] = (stops[number][1 if is_home else 0], str(math.ceil(ms / 1000)))
+            for neighbor, step in steps[corner]:
+                heapq.heappush(queue, (ms + step, number, neighbor))
     return found
 
 
@@ -113,6 +115,9 @@ play([
     ("\tb\x1b[C\r", "Added footbridge"),
     ("g", "Best next stop"),
     ("\r", f"Added {RIM}-"),
+    ("w", "Too far home"),
+    ("g", "Best next stop"),
+    ("\r", f"Added {RIM}-"),
     ("fvv+++", "Height"),
     ("splan\r", "Saved in"),
     ("ro\r", "Opened plan"),
@@ -120,7 +125,7 @@ play([
 
 new_stops = [(row["name"], row["corner"]) for row in read("stops")]
 crossings = [(row["from"], row["to"], row["kind"]) for row in read("crossings")]
-assert len(new_stops) == len(stops) + 1 and new_stops[0][1] == route[6]
+assert len(new_stops) == len(stops) + 2 and new_stops[0][1] == route[6]
 assert crossings == [(route[15], name(RIM + 1, 15), "footbridge")]
 
 comparison = read("comparison")
@@ -129,14 +134,34 @@ for view in ["with_stairs", "step_free"]:
     assert [(row["corner"], int(row["residents"])) for row in rows] == list(residents.items())
     for when, drawn, served in [("today", ways, stops), ("proposed", ways + crossings, new_stops)]:
         usable = [way for way in drawn if view == "with_stairs" or way[2] != "stairs"]
-        expected = quickest(corners, usable, served)
+        expected = quickest(corners, usable, served, is_home=False)
+        expected_home = quickest(corners, usable, served, is_home=True)
         for row in rows:
             saved = (row[f"stop_{when}"], row[f"seconds_{when}"])
             assert saved == expected.get(row["corner"], ("", "")), row
+            saved = (row[f"home_stop_corner_{when}"], row[f"home_seconds_{when}"])
+            assert saved == expected_home.get(row["corner"], ("", "")), row
 
 
-def seconds(row, when):
-    return int(row[f"seconds_{when}"]) if row[f"seconds_{when}"] else math.inf
+def seconds(row, column):
+    return int(row[column]) if row[column] else math.inf
+
+
+def to_bus(row, when):
+    return seconds(row, f"seconds_{when}")
+
+
+def both_ways(row, when):
+    return max(to_bus(row, when), seconds(row, f"home_seconds_{when}"))
+
+
+def check_total(part, title, rows):
+    """The first line with this title, from that part of the summary on, counts just these rows."""
+    totals = {"with_stairs": 0, "step_free": 0}
+    for row in rows:
+        totals[row["view"]] += int(row["residents"])
+    cells = re.search(rf"^  {re.escape(title)}  (.*)", summary[summary.index(part):], re.MULTILINE)[1]
+    assert [int(count) for count in re.findall(r"\d+", cells)] == list(totals.values()), (part, title)
 
 
 # Whom each of the summary's totals counts, by their seconds today and in the proposal. Every walk in
@@ -148,15 +173,21 @@ TOTALS = {
     "Lose the bus": lambda was, now: was <= LIMIT < now,
     "Walk less": lambda was, now: now < was,
     "Walk more": lambda was, now: was < now,
-    "No path today": lambda was, now: was == math.inf,
-    "No path in the proposal": lambda was, now: now == math.inf,
 }
 with open("city/proposals/plan/comparison.txt", encoding="utf-8") as file:
     summary = re.sub(r"\d+%|,", "", file.read())
-for title, is_counted in TOTALS.items():
-    totals = {"with_stairs": 0, "step_free": 0}
-    for row in comparison:
-        if is_counted(seconds(row, "today"), seconds(row, "proposed")):
-            totals[row["view"]] += int(row["residents"])
-    line = re.search(rf"^  {title}  .*", summary, re.MULTILINE)[0]
-    assert [int(count) for count in re.findall(r"\d+", line)] == list(totals.values()), line
+for part, timed in [("to the bus", to_bus), ("both ways", both_ways)]:
+    times = [(row, timed(row, "today"), timed(row, "proposed")) for row in comparison]
+    for title, is_counted in TOTALS.items():
+        check_total(part, title, [row for row, was, now in times if is_counted(was, now)])
+
+for when, words, served in [("today", "today", stops), ("proposed", "in the proposal", new_stops)]:
+    cut_off = [row for row in comparison if to_bus(row, when) == math.inf]
+    too_far_home = [row for row in comparison if to_bus(row, when) <= LIMIT < both_ways(row, when)]
+    check_total("to the bus", f"No path {words}", cut_off)
+    check_total("both ways", f"Too far home {words}", too_far_home)
+    within = [row for row in comparison if both_ways(row, when) <= LIMIT]
+    for verb, column in [("Board", f"stop_corner_{when}"), ("Get off", f"home_stop_corner_{when}")]:
+        for stop, corner in served:
+            riders = [row for row in within if row[column] == corner]
+            check_total(f"{verb} at {when}", f"{stop} ({corner})", riders)
