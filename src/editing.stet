@@ -7,6 +7,7 @@ import ./wording
 fn App.adopt(edit self, plan: Plan, take notice: Text) {
   proved require plan.has_bus_at_every_stop(@town.value)
   claim @survey.plan == plan
+  claim if plan.includes(old @survey.plan) { @survey.is_no_worse_than(old @survey.value) }
 
   @earlier.push(Frozen.of(@survey.plan))
   @measure(plan, @survey.mode, @survey.limit, @survey.counting)
@@ -70,6 +71,8 @@ fn App.place_stop(edit self, stop: Stop) {
   } else {
     @survey.plan == old @survey.plan
   }
+
+  claim @survey.is_no_worse_than(old @survey.value)
 
   if @survey.plan.stop_at(stop.corner) is not none { return @say("There's already a stop here.") }
   if not @town.route.has(stop.corner) { return @say("The bus doesn't pass this corner.") }

@@ -10,7 +10,7 @@ spec fn is_in_reach(walk: Walk?, limit: Minutes) -> Bool {
 }
 
 // Each walk that's counted is within the limit. This doesn't ask which of them is slower.
-spec fn is_served(corner: Size, trips: Trips, limit: Minutes) -> Bool {
+pub spec fn is_served(corner: Size, trips: Trips, limit: Minutes) -> Bool {
   is_in_reach(trips.walk_to_bus(corner), limit)
     and (trips.counting() is :to_the_bus or is_in_reach(trips.walk_home(corner), limit))
 }

@@ -3,7 +3,7 @@ import ./plan { Plan }
 import ./reach { Change, Comparison, Minutes, Tally }
 import ./town { Town }
 import ./trips { Counting, Trips }
-import ./ways { Mode, are_links_of }
+import ./ways { Mode, are_links_of, is_walkable }
 
 // It holds what it was worked out from and can't be edited, so its numbers are never out of date.
 pub type Survey {
@@ -81,7 +81,9 @@ pub fn Survey.change_at(self, corner: Size) -> Change {
 
 // A loss matters more, so a corner that loses the bus is marked as that instead.
 pub fn Survey.is_marked_too_far_home(self, corner: Size) -> Bool {
-  claim result == (reach.is_too_far_home(corner, @trips, @limit) and @change_at(corner) != :loses)
+  claim result
+    == (reach.is_too_far_home(corner, @trips, @limit)
+      and not reach.is_served(corner, @trips_today, @limit))
 
   @trips.home is not none
     and reach.is_within(@trips.to_bus.from[corner], @limit)
@@ -105,6 +107,16 @@ pub proof fn adding_never_lengthens(town: Town, before: Survey, after: Survey) {
     after.trips.is_no_worse_at(corner, before.trips)
   } by {
     trips.more_never_lengthens(before.trips, after.trips, corner)
+  }
+}
+
+pub proof fn ways_home_follow_what_is_drawn(town: Town, survey: Survey, corner: Size) {
+  require survey.is_of(town), corner < town.corners.size
+  claim if survey.trips.path_home(corner) returns path {
+    every step in path {
+      is_walkable(step, town.ways + survey.plan.crossings, survey.mode)
+        and not (survey.mode is :step_free and step.kind is :stairs)
+    }
   }
 }
 

@@ -35,6 +35,8 @@ pub fn Trips.with_stop(self, corner: Size) -> Trips {
 
 // It's none if the way home has no path, or isn't counted.
 pub fn Trips.way_home(self, corner: Size) -> Walk? {
+  claim result == @walk_home(corner)
+
   home = @home else return none
   home.from[corner]
 }
