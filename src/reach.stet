@@ -91,6 +91,9 @@ pub fn compare(homes: [Home], before: Trips, after: Trips, limit: Minutes) -> Co
     invariant counts.is_of(homes[..at], before, after, limit)
 
     (was, now) = (before.slower(home.corner), after.slower(home.corner))
+
+    // Most times stay the same, and this loop runs for every candidate.
+    if was?.ms == now?.ms { continue }
     match change(was, now, limit) {
       :gains => counts.gain += home.residents
       :loses => counts.lose += home.residents
