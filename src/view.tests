@@ -524,7 +524,7 @@ test "those who have no path aren't too far home" {
 
 test "all of the help fits on a small terminal" {
   expect screen_after("?")
-    .contains(each("erase a crossing that ends here", "from home to the bus."))
+    .contains(each("erase a crossing that ends here", "from home to the bus.", "of the two walks."))
 }
 
 fn share_text(tally: Tally) -> Text {
