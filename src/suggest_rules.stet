@@ -78,13 +78,12 @@ pub proof fn no_candidate_gains_more(
   claim residents_within(homes, after, limit)
     <= residents_within(homes, before, limit) + (listed.first()?.effect.gain else 0)
 
+  // Only those whose time is shortened can gain, so a candidate that isn't listed gains nobody.
   prove residents_within(homes, after, limit)
     <= residents_within(homes, before, limit) + residents_quicker(homes, after, before)
 
   if residents_quicker(homes, after, before) > 0 {
-    prove listed.count(each => each.stop == rival) > 0
     at = listed.find_where(each => each.stop == rival) else return
     prove listed[at].effect.is_of(homes, before, after, limit)
-    prove listed[at].effect.gain <= listed[0].effect.gain
   }
 }

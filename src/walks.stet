@@ -124,6 +124,8 @@ pub fn Walks.with_stops(self, added: [Size]) -> Walks {
   var frontier = Frontier { queue: Heap(), is_waiting: List.filled(found.size, false) }
   for stop in @stops.size..stops.size {
     invariant every done in 0..stop { is_no_worse(found[stops[done]], 0, done) }
+
+    // A stop's own walk can really be made.
     invariant every each in 0..found.size { is_backed(links, stops, found, each) }
 
     corner = stops[stop]
