@@ -814,6 +814,11 @@ fn expect_sheet_adds_up(sheet: Str, when: Str, model: Model) {
   while rows.next() {
     seconds = rows.get("seconds_{when}")?.to_int() else continue
     if rows.get("view") != model.mode.name or seconds > 60 * model.limit { continue }
+    if model.counting is :both_ways {
+      home_seconds = rows.get("home_seconds_{when}")?.to_int() else continue
+      if home_seconds > 60 * model.limit { continue }
+    }
+
     residents = rows.get("residents")?.to_int() else panic("each row has its residents")
     if residents > 0 {
       listed.get_or_insert(rows.get("stop_corner_{when}") else "", 0) += residents
@@ -855,8 +860,12 @@ test "on any small town, what's shown, suggested and saved follows the planner's
   expect_comparison(shown, trial.model)
   expect Fs.files["map/proposals/a/comparison.txt"] == shown
   sheet = Fs.files["map/proposals/a/comparison.csv"].utf8_lossy()
-  expect_sheet_adds_up(sheet, "today", trial.model.today())
-  expect_sheet_adds_up(sheet, "proposed", trial.model)
+  for counting in Counting.all {
+    model = Model { ..trial.model, counting }
+    expect_sheet_adds_up(sheet, "today", model.today())
+    expect_sheet_adds_up(sheet, "proposed", model)
+  }
+
   trial.desk.press("{escape}ro\r")
   expect trial.desk.app.survey.plan == trial.model.plan
 }
