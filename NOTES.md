@@ -1,7 +1,10 @@
 # Notes
 
 ## Open questions
-None.
+- Should stairs replace a footbridge even if that lengthens a walk? The ticket "Redraw a crossing in
+  place" has any new crossing take the old one's place. But stairs are slower and aren't step-free,
+  so that can break rule 5, which is SPEC.md's and which the ticket doesn't name. For now the rule
+  wins: just those stairs are refused, and the planner can erase the footbridge and then draw them.
 
 ## Rules that must always hold
 1. Each resident is counted once.
@@ -16,6 +19,9 @@ None.
 9. A resident is within reach both ways exactly when their quickest walk to a stop and their quickest
    walk home are each within the limit. Each boards once and gets off once, so both lists add up to
    that total.
+10. A crossing that has just been added is the proposal's only one between its two corners.
+11. Drawing a crossing changes no stop, no candidate, no crossing between other corners, and none of
+    today's numbers.
 
 ## Other rules
 - The limit starts at five minutes, and the counting starts as "to the bus".
@@ -37,6 +43,13 @@ None.
 - The bus route isn't itself a connection, since a bus can use a road that nobody can walk.
 - A crossing is a straight line between any two corners. Its length and slope are shown, and whether
   it can be built is left to the planner. A footbridge is step-free, so draw one with steps as stairs.
+- A new crossing replaces the proposal's between the same two corners, from either end, in one edit,
+  and counts as the newest. The map's own connections are never replaced.
+- A replacement is refused if it would lengthen or take away any corner's walk, to the bus or home, in
+  either view. That's so whichever view and counting are on, beyond the limit too, and even at a corner
+  where nobody lives.
+- A proposal that was saved with several crossings between two corners opens with them all. Drawing
+  any of their kinds there is refused as already drawn, and leaves them all.
 - New stops and candidates go on the route's corners. A sliding stop skips corners that have a stop.
 - A sliding stop halts at the route's ends, even if the route ends where it began.
 - At a corner that the bus passes twice, a stop slides on from the first pass, unless the latest slide
