@@ -129,13 +129,18 @@ pub fn App.finish_crossing(edit self) {
   draft = @draft_crossing() else return
   if draft.from == draft.to { return @say("Move to the other end first.") }
   @drawing = none
-  if @survey.plan.crossings.any(way => {
-    way.kind == draft.kind and way.ends_at(draft.from) and way.ends_at(draft.to)
-  }) {
-    return @say("That crossing is already drawn.")
+  replaced = @survey.plan.crossings.filter(way => way.joins(draft.from, draft.to))
+  if replaced.any(way => way.kind == draft.kind) { return @say("That crossing is already drawn.") }
+
+  old_kinds = wording.kinds(replaced)
+  if not replaced.all(way => draft.is_as_good_as(way)) {
+    return @say(
+      "Kept the {old_kinds}, since {draft.kind.name} could lengthen a walk. Erase it first, with e."
+    )
   }
 
-  @adopt(@survey.plan.with_crossing(draft), "Added {wording.crossing(@town.corners, draft)}.")
+  verb = if replaced.is_empty() { "Added" } else { "Replaced {old_kinds} with" }
+  @adopt(@survey.plan.with_crossing(draft), "{verb} {wording.crossing(@town.corners, draft)}.")
 }
 
 // If several crossings end at the cursor, this erases the newest.

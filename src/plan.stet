@@ -21,11 +21,12 @@ pub fn Plan.with_stop(self, stop: Stop) -> Plan {
   Plan { ..self, stops: @stops + [stop] }
 }
 
+// The crossing takes the place of any between the same corners, and is listed last.
 pub fn Plan.with_crossing(self, crossing: Way) -> Plan {
-  claim result.includes(self), result.crossings.has(crossing)
-  claim result.crossings == @crossings + [crossing], result.stops == @stops
+  claim result.crossings.has(crossing), result.stops == @stops
 
-  Plan { ..self, crossings: @crossings + [crossing] }
+  others = @crossings.filter(way => not way.joins(crossing.from, crossing.to))
+  Plan { ..self, crossings: others + [crossing] }
 }
 
 // Each stop is on the route, or where a bus stops today, which may be another line's.

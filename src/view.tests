@@ -346,10 +346,14 @@ test "a home that loses the bus is marked so, and still counts as too far home" 
 
 const sample = embed "../sample/"
 
-fn sample_after(keys: Str) -> Text {
+fn sample_desk() -> Desk {
   run_as_written()  // Failed reads and saves have their own tests.
   for (name, bytes) in sample { Fs.files["sample/{name}"] = copy bytes }
-  var desk = Desk.new(storage.load_town("sample"))
+  Desk.new(storage.load_town("sample"))
+}
+
+fn sample_after(keys: Str) -> Text {
+  var desk = sample_desk()
   desk.press(keys)
 }
 
@@ -520,6 +524,116 @@ test "a way home of exactly the limit is within it" {
 test "those who have no path aren't too far home" {
   var desk = Desk.new(slope_town(:stairs))
   expect desk.press("wf").contains(each("No path to a stop 10", "Too far home 0"))
+}
+
+const sample_stairs = "/F4\rt/G4\r\r"
+const sample_bridge_back = "/G4\rb/F4\r\r"
+
+// The keys for each view and counting.
+const settings = ["", "f", "w", "fw"]
+
+fn saved_crossings() -> Text { saved("a", "crossings.csv").lines()[1..].join(" ") }
+
+test "a footbridge replaces stairs, and is saved alone" {
+  var desk = sample_desk()
+  expect desk.press(sample_stairs).contains("Gain +298")
+  screen = desk.press(sample_bridge)
+  expect screen.contains("Replaced stairs with footbridge from F4 to G4: 135 m, slope 0%.")
+  expect screen.contains("Gain +665")
+  desk.press("sa\r")
+  expect saved_crossings() == "F4,G4,footbridge,135.00"
+  expect saved_part("Proposed crossings")
+    == "Proposed crossings footbridge from F4 to G4: 135 m, slope 0%"
+}
+
+test "a crossing is replaced from either end, so erasing uncovers nothing" {
+  var desk = sample_desk()
+  screen = desk.press("{each(settings)}{sample_stairs}{sample_bridge_back}")
+  expect screen.contains("Replaced stairs with footbridge from G4 to F4")
+  expect desk.press("e").contains("Gain 0")
+  expect desk.press("e").contains("No crossing of yours ends here.")
+}
+
+test "replacing a crossing is one edit" {
+  var desk = sample_desk()
+  expect desk.press("w{sample_stairs}").contains("Gain +70")
+  with_stairs = desk.app.survey.plan
+  expect desk.press(sample_bridge).contains("Gain +513")
+  expect desk.press("u").contains("Gain +70") and desk.app.survey.plan == with_stairs
+  expect desk.press("u").contains("Gain 0")
+}
+
+test "a replacement is the newest crossing, and leaves alone one that shares an end" {
+  var desk = sample_desk()
+  desk.press("f{sample_stairs}/F4\rt/G5\r\r{sample_bridge}sa\r")
+  expect saved_crossings() == "F4,G5,stairs,154.93 F4,G4,footbridge,135.00"
+  screen = desk.press("f/F4\re")
+  expect screen.contains("Erased footbridge") and screen.contains("Gain +79")
+}
+
+test "undoing puts a replaced crossing back at its place in the list" {
+  _ = sample_after("{sample_stairs}/F4\rt/G5\r\r{sample_bridge}usa\r")
+  expect saved_crossings() == "F4,G4,stairs,135.00 F4,G5,stairs,154.93"
+}
+
+test "drawing the same kind twice leaves nothing new to undo" {
+  var desk = sample_desk()
+  screen = desk.press("{sample_bridge}{sample_bridge_back}")
+  expect screen.contains("That crossing is already drawn.") and screen.contains("Gain +665")
+  expect desk.press("u").contains("Gain 0")
+}
+
+test "the map's own stairs aren't replaced" {
+  var desk = sample_desk()
+  screen = desk.press("/D7\rb/E7\r\r")
+  expect desk.app.notice.starts_with("Added footbridge")
+  expect screen.contains("Today 4,178") and screen.contains("Gain +85")
+  expect desk.press("e").contains("Proposal 4,178")
+}
+
+// Opens a proposal that has today's stops, and these rows in crossings.csv.
+fn sample_opened_with(crossings: Str) -> Desk {
+  _ = sample_after("sa\r")
+  Fs.files["map/proposals/a/crossings.csv"] = copy "from,to,kind\n{crossings}".bytes
+  var desk = sample_desk()
+  desk.press("o\r")
+  desk
+}
+
+test "a proposal that was saved with both crossings opens with both" {
+  var desk = sample_opened_with("F4,G4,stairs\nF4,G4,footbridge")
+  page = desk.press("c{down.repeat(80)}")
+  expect page.contains("stairs from F4 to G4") and page.contains("footbridge from F4 to G4")
+  expect desk.press(escape).contains("Gain +665")
+  expect desk.press("/F4\re").contains("Gain +298")
+}
+
+test "where an opened proposal has both crossings, either is already drawn" {
+  var desk = sample_opened_with("F4,G4,stairs\nF4,G4,footbridge")
+  opened = desk.app.survey.plan
+  expect desk.press(each(sample_stairs, sample_bridge)).contains("That crossing is already drawn.")
+  expect desk.app.survey.plan == opened
+}
+
+test "a footbridge replaces all that an edited sheet has between its corners" {
+  var desk = sample_opened_with("F4,G4,stairs\nF4,G4,street\nG4,F4,stairs")
+  expect desk.press(sample_bridge).contains("Replaced street and stairs with footbridge")
+  expect desk.app.survey.plan.crossings.map(way => way.kind) == [Kind.footbridge]
+}
+
+test "stairs don't replace a footbridge if that would lengthen a walk" {
+  var desk = sample_desk()
+  desk.press("{each(settings)}{each(sample_bridge, sample_bridge_back)}")
+  with_bridge = desk.app.survey.plan
+  expect desk.press(sample_stairs)
+    .contains("Kept the footbridge, since stairs could lengthen a walk. Erase it first, with e.")
+  expect desk.app.survey.plan == with_bridge
+  expect desk.press("u").contains("Gain 0")
+}
+
+test "stairs can be drawn once the footbridge is erased" {
+  screen = sample_after("{sample_bridge}{sample_stairs}e{sample_stairs}")
+  expect screen.contains("Added stairs") and screen.contains("Gain +298")
 }
 
 test "all of the help fits on a small terminal" {
@@ -701,6 +815,8 @@ fn Trial.edited(self, action: Action) -> Plan? {
       forth = Way.straight(@model.town.corners, from, to, kind)
       back = Way.straight(@model.town.corners, to, from, kind)
       if from == to or plan.crossings.has(forth) or plan.crossings.has(back) { return none }
+      plan.crossings.retain(way => not (way.ends_at(from) and way.ends_at(to)))
+      if is_stairs and plan != @model.plan { return none }
       plan.crossings.push(forth)
     }
     :erase(corner) => {

@@ -45,10 +45,18 @@ pub fn Way.straight(corners: [Corner], from: Size, to: Size, kind: Kind) -> Way 
 
 pub fn Way.ends_at(self, corner: Size) -> Bool { @from == corner or @to == corner }
 
+pub fn Way.joins(self, one: Size, other: Size) -> Bool {
+  (@from == one and @to == other) or (@from == other and @to == one)
+}
+
 pub type Ms = Int where it >= 1
 
 // One direction of a way.
 pub data Link { from: Size, to: Size, kind: Kind, ms: Ms }
+
+pub fn Link.is_as_quick_as(self, other: Link) -> Bool {
+  @from == other.from and @to == other.to and @ms <= other.ms
+}
 
 fn walking_ms(kind: Kind, length: Length, rise: Rise) -> Ms {
   // No slope makes a walk quicker than it is on the flat.
@@ -69,6 +77,13 @@ pub fn Way.back(self) -> Link {
   claim (result.to, result.from, result.kind) == (@from, @to, @kind)
 
   Link { from: @to, to: @from, kind: @kind, ms: walking_ms(@kind, @length, -@rise) }
+}
+
+// Whoever can walk the other way can walk this one instead, and takes no longer.
+pub fn Way.is_as_good_as(self, other: Way) -> Bool {
+  (@kind is not :stairs or other.kind is :stairs) and [other.forth(), other.back()].all(link => {
+    @forth().is_as_quick_as(link) or @back().is_as_quick_as(link)
+  })
 }
 
 // The claims below take their times from `forth` and `back`, so they'd allow a slope's sign to

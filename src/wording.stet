@@ -1,7 +1,7 @@
 // How amounts are written for the planner.
 import ./reach { Tally }
 import ./walks { Walk }
-import ./ways { Corner, Way }
+import ./ways { Corner, Kind, Way }
 
 // This rounds up, so that a walk that's just over the limit never reads as the limit itself.
 pub fn seconds(walk: Walk) -> Int { walk.ms.ceil_div(1000) }
@@ -35,4 +35,11 @@ expect metres(2310_50) == "2,311 m" and metres(-3_20) == "-3 m"
 pub fn crossing(corners: [Corner], way: Way) -> Text {
   ends = "from {corners[way.from].id} to {corners[way.to].id}"
   "{way.kind.name} {ends}: {metres(way.length)}, slope {percent(way.rise.abs(), way.length)}"
+}
+
+pub fn kinds(crossings: [Way]) -> Text {
+  Kind.all
+    .filter(kind => crossings.any(way => way.kind == kind))
+    .map(kind => kind.name)
+    .join(" and ")
 }
