@@ -132,15 +132,21 @@ pub fn App.finish_crossing(edit self) {
   replaced = @survey.plan.crossings.filter(way => way.joins(draft.from, draft.to))
   if replaced.any(way => way.kind == draft.kind) { return @say("That crossing is already drawn.") }
 
+  plan = @survey.plan.with_crossing(draft)
   old_kinds = wording.kinds(replaced)
+
+  // Stairs in place of a footbridge can lengthen a walk, even in the view that isn't shown.
   if not replaced.all(way => draft.is_as_good_as(way)) {
-    return @say(
-      "Kept the {old_kinds}, since {draft.kind.name} could lengthen a walk. Erase it first, with e."
-    )
+    for mode in Mode.all {
+      if survey.lengthens_a_walk(@town.value, @survey.plan, plan, mode) {
+        walk = if mode is :step_free { "step-free walk" } else { "walk" }
+        return @say("That would lengthen a {walk}. To draw it anyway, erase the {old_kinds} first.")
+      }
+    }
   }
 
   verb = if replaced.is_empty() { "Added" } else { "Replaced {old_kinds} with" }
-  @adopt(@survey.plan.with_crossing(draft), "{verb} {wording.crossing(@town.corners, draft)}.")
+  @adopt(plan, "{verb} {wording.crossing(@town.corners, draft)}.")
 }
 
 // If several crossings end at the cursor, this erases the newest.

@@ -55,6 +55,18 @@ pub fn Model.walks_home(self) -> Map<Size, (Int, Size)> {
   best
 }
 
+// Some corner's walk would be longer or gone, either way and in either view.
+pub fn Model.is_lengthened_by(self, plan: Plan) -> Bool {
+  Mode.all.any(mode => {
+    (before, after) = (Model { ..self, mode }, Model { ..self, mode, plan })
+    [(before.walks(), after.walks()), (before.walks_home(), after.walks_home())].any(
+      ((was, now)) => {
+        was.any((corner, walk) => not now.has(corner) or now[corner].0 > walk.0)
+      }
+    )
+  })
+}
+
 // Each corner's milliseconds by the slowest walk that's counted. With no path, that's forever.
 fn Model.times(self) -> List<Int> {
   var counted: List<Map<Size, (Int, Size)>> = [@walks()], times = List.filled(@town.corners.size, 0)

@@ -90,6 +90,13 @@ pub fn Survey.is_marked_too_far_home(self, corner: Size) -> Bool {
     and @change_at(corner) is :stays_out
 }
 
+// Whether any corner's walk, to the bus or home, is longer or gone by the second plan.
+pub fn lengthens_a_walk(town: Town, before: Plan, after: Plan, mode: Mode) -> Bool {
+  was = Trips.new(before.walks(town, mode), :both_ways)
+  now = Trips.new(after.walks(town, mode), :both_ways)
+  now.has_longer_walk_than(was)
+}
+
 // Everyone who had a walk by the other's plan has one by this plan, which takes no longer. That
 // goes for each way that's counted.
 pub spec fn Survey.is_no_worse_than(self, other: Survey) -> Bool {

@@ -50,6 +50,21 @@ pub fn Trips.slower(self, corner: Size) -> Walk? {
   if back.ms > there.ms { back } else { there }
 }
 
+fn is_longer(after: Walk?, before: Walk?) -> Bool {
+  was = before else return false
+  now = after else return true
+  now.ms > was.ms
+}
+
+pub fn Trips.has_longer_walk_than(self, other: Trips) -> Bool {
+  for corner, walk in @to_bus.from {
+    if is_longer(walk, other.to_bus.from[corner]) { return true }
+    if is_longer(@way_home(corner), other.way_home(corner)) { return true }
+  }
+
+  false
+}
+
 // The links from a stop to this corner, in order. It's empty if the way home isn't counted.
 pub fn Trips.path_home(self, corner: Size) -> List<Link> {
   require corner < @to_bus.from.size

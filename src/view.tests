@@ -626,9 +626,43 @@ test "stairs don't replace a footbridge if that would lengthen a walk" {
   desk.press("{each(settings)}{each(sample_bridge, sample_bridge_back)}")
   with_bridge = desk.app.survey.plan
   expect desk.press(sample_stairs)
-    .contains("Kept the footbridge, since stairs could lengthen a walk. Erase it first, with e.")
+    .contains("That would lengthen a walk. To draw it anyway, erase the footbridge first.")
   expect desk.app.survey.plan == with_bridge
   expect desk.press("u").contains("Gain 0")
+}
+
+test "stairs replace a footbridge that no walk needs" {
+  var desk = Desk.new()
+  desk.press("{each(settings)}{right}ab{left}\r")
+  with_bridge = desk.app.survey.plan
+  expect desk.press("t{right}\r")
+    .contains("Replaced footbridge with stairs from west_rim to east_rim: 50 m, slope 0%.")
+  expect desk.app.survey.plan.crossings.map(way => way.kind) == [Kind.stairs]
+  desk.press("u")
+  expect desk.app.survey.plan == with_bridge
+}
+
+// Corner 2 is 120 seconds from corner 1 by the map's stairs, and as far from corner 0 by the
+// bridge.
+test "a footbridge that only a step-free walk needs is kept in either view" {
+  var desk = Desk.new(SmallTown { ways: [(1, 2, :stairs)], homes: [(2, 1)], stops: [0, 1] }.build())
+  expect desk.press("{each(settings)}b/2\r\rt/0\r\r")
+    .contains("That would lengthen a step-free walk.")
+  expect desk.app.survey.plan.crossings.map(way => way.kind) == [Kind.footbridge]
+}
+
+// Corner 3 walks down to corner 0 in 65 seconds, and climbs back in 120. The bridge to corner 4
+// takes 80.
+test "a footbridge that only a walk home needs is kept in either counting" {
+  var town = SmallTown { ways: [(3, 0, :street)], homes: [(3, 1)], stops: [0, 4] }.build()
+  town.corners[4].at.x = 100_00
+  var desk = Desk.new(town)
+  expect desk.press("{each(settings)}/3\rb/4\r\rt/3\r\r").contains("That would lengthen a walk.")
+  expect desk.app.survey.plan.crossings.map(way => way.kind) == [Kind.footbridge]
+}
+
+test "stairs replace a footbridge if a street is just as quick" {
+  expect screen_after("b/west_foot\r\rt/west_rim\r\r").contains("Replaced footbridge with stairs")
 }
 
 test "stairs can be drawn once the footbridge is erased" {
@@ -816,8 +850,8 @@ fn Trial.edited(self, action: Action) -> Plan? {
       back = Way.straight(@model.town.corners, to, from, kind)
       if from == to or plan.crossings.has(forth) or plan.crossings.has(back) { return none }
       plan.crossings.retain(way => not (way.ends_at(from) and way.ends_at(to)))
-      if is_stairs and plan != @model.plan { return none }
       plan.crossings.push(forth)
+      if @model.is_lengthened_by(plan) { return none }
     }
     :erase(corner) => {
       _ = plan.crossings.remove(try plan.crossings.find_last_where(way => way.ends_at(corner)))
@@ -853,6 +887,16 @@ fn Trial.perform(edit self, action: Action) -> Text {
   }
 
   screen
+}
+
+fn Trial.check(edit self, action: Action) {
+  before = @desk.app.survey
+  screen = @perform(action)
+  after = @desk.app.survey
+  expect after.plan == @model.plan
+  expect_walks(after.value, @model)
+  expect_side_panel(screen, @model, @desk.app.cursor)
+  if action is :add(_) | :draw(_, _, _) | :accept(_) { expect_no_longer(before.value, after.value) }
 }
 
 // Every corner of the route is a candidate. The limit is two minutes, so that some walks are beyond
@@ -958,17 +1002,7 @@ test "on any small town, what's shown, suggested and saved follows the planner's
   run_as_written()  // Failed saves are storage.tests' job.
   var trial = Trial.new(small)
   if starts_both_ways { _ = trial.perform(:switch_counting) }
-  for action in actions {
-    before = trial.desk.app.survey
-    screen = trial.perform(action)
-    after = trial.desk.app.survey
-    expect after.plan == trial.model.plan
-    expect_walks(after.value, trial.model)
-    expect_side_panel(screen, trial.model, trial.desk.app.cursor)
-    if action is :add(_) | :draw(_, _, _) | :accept(_) {
-      expect_no_longer(before.value, after.value)
-    }
-  }
+  for action in actions { trial.check(action) }
 
   expect_suggestions(trial.desk.press("g"), trial.model)
   trial.desk.press("{escape}sa\rc")
@@ -984,4 +1018,22 @@ test "on any small town, what's shown, suggested and saved follows the planner's
 
   trial.desk.press("{escape}ro\r")
   expect trial.desk.app.survey.plan == trial.model.plan
+}
+
+// Random actions seldom draw twice between the same corners.
+test "on any small town, redrawing a crossing and undoing it follow the model" (
+  small: SmallTown,
+  from: SmallCorner,
+  to: SmallCorner,
+  is_stairs: Bool,
+  is_reversed: Bool,
+  between: [Action; 2],
+) {
+  var trial = Trial.new(small)
+  trial.check(:draw(from, to, is_stairs))
+  for action in between { trial.check(action) }
+
+  (start, end) = if is_reversed { (to, from) } else { (from, to) }
+  trial.check(:draw(start, end, not is_stairs))
+  trial.check(:undo)
 }
