@@ -24,6 +24,11 @@ pub fn Plan.with_stop(self, stop: Stop) -> Plan {
 // The crossing takes the place of any between the same corners, and is listed last.
 pub fn Plan.with_crossing(self, crossing: Way) -> Plan {
   claim result.crossings.has(crossing), result.stops == @stops
+  claim if every way in @crossings {
+    crossing.is_as_good_as(way) or not way.joins(crossing.from, crossing.to)
+  } {
+    result.includes(self)
+  }
 
   others = @crossings.filter(way => not way.joins(crossing.from, crossing.to))
   Plan { ..self, crossings: others + [crossing] }
@@ -67,10 +72,11 @@ pub proof fn step_free_walks_have_no_stairs(town: Town, plan: Plan, corner: Size
   }
 }
 
-// The plan keeps all of the other's stops and crossings.
+// The plan keeps all of the other's stops, and each of its crossings or a better one.
 pub spec fn Plan.includes(self, other: Plan) -> Bool {
-  (every stop in other.stops { @stops.has(stop) })
-    and every crossing in other.crossings { @crossings.has(crossing) }
+  (every stop in other.stops { @stops.has(stop) }) and every crossing in other.crossings {
+    any way in @crossings { way.is_as_good_as(crossing) }
+  }
 }
 
 pub proof fn adding_never_lengthens(

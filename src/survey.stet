@@ -3,6 +3,7 @@ import ./plan { Plan }
 import ./reach { Change, Comparison, Minutes, Tally }
 import ./town { Town }
 import ./trips { Counting, Trips }
+import ./walks
 import ./ways { Mode, are_links_of, is_walkable }
 
 // It holds what it was worked out from and can't be edited, so its numbers are never out of date.
@@ -92,8 +93,20 @@ pub fn Survey.is_marked_too_far_home(self, corner: Size) -> Bool {
 
 // Whether any corner's walk, to the bus or home, is longer or gone by the second plan.
 pub fn lengthens_a_walk(town: Town, before: Plan, after: Plan, mode: Mode) -> Bool {
+  claim result or keeps_every_walk(town, before, after, mode)
+
   was = Trips.new(before.walks(town, mode), :both_ways)
   now = Trips.new(after.walks(town, mode), :both_ways)
+  prove every first: Survey, second: Survey {
+    if are_surveys_of(first, second, town, before, after, mode)
+        and (every corner in 0..town.corners.size { now.is_no_worse_at(corner, was) }) {
+      second.is_no_worse_than(first)
+    }
+  } by {
+    times_agree(town, first, was)
+    times_agree(town, second, now)
+  }
+
   now.has_longer_walk_than(was)
 }
 
@@ -102,6 +115,47 @@ pub fn lengthens_a_walk(town: Town, before: Plan, after: Plan, mode: Mode) -> Bo
 pub spec fn Survey.is_no_worse_than(self, other: Survey) -> Bool {
   @trips.to_bus.from.size == other.trips.to_bus.from.size
     and every corner in 0..@trips.to_bus.from.size { @trips.is_no_worse_at(corner, other.trips) }
+}
+
+spec fn are_surveys_of(
+  first: Survey,
+  second: Survey,
+  town: Town,
+  before: Plan,
+  after: Plan,
+  mode: Mode,
+) -> Bool {
+  first.is_of(town)
+    and second.is_of(town)
+    and first.plan == before
+    and second.plan == after
+    and first.mode == mode
+    and second.mode == mode
+    and first.counting == second.counting
+}
+
+pub spec fn keeps_every_walk(town: Town, before: Plan, after: Plan, mode: Mode) -> Bool {
+  every first: Survey, second: Survey {
+    if are_surveys_of(first, second, town, before, after, mode) { second.is_no_worse_than(first) }
+  }
+}
+
+// Any search of a survey's plan in its view finds the times that it counts.
+proof fn times_agree(town: Town, survey: Survey, found: Trips) {
+  require survey.is_of(town), survey.plan.gives(found.to_bus, town, survey.mode)
+  require found.counting() is :both_ways
+  claim every corner in 0..town.corners.size {
+    survey.trips.walk_to_bus(corner)?.ms == found.walk_to_bus(corner)?.ms
+      and (survey.counting is :to_the_bus
+        or survey.trips.walk_home(corner)?.ms == found.walk_home(corner)?.ms)
+  } by {
+    walks.more_never_lengthens(survey.trips.to_bus, found.to_bus, corner)
+    walks.more_never_lengthens(found.to_bus, survey.trips.to_bus, corner)
+    if survey.counting is :both_ways {
+      trips.more_never_lengthens(survey.trips, found, corner)
+      trips.more_never_lengthens(found, survey.trips, corner)
+    }
+  }
 }
 
 pub proof fn adding_never_lengthens(town: Town, before: Survey, after: Survey) {

@@ -40,11 +40,11 @@ pub proof fn no_way_home_is_quicker(trips: Trips, path: [Link], stop: Size, end:
   }
 }
 
-// With more links or more stops, both of the old walks can still be made.
+// With more or quicker links, or more stops, both of the old walks can still be made.
 pub proof fn more_never_lengthens(before: Trips, after: Trips, corner: Size) {
   require corner < before.to_bus.from.size, after.to_bus.from.size == before.to_bus.from.size
   require after.counting() == before.counting()
-  require every link in before.to_bus.network.links { after.to_bus.network.links.has(link) }
+  require keeps_up_with(after.to_bus.network.links, before.to_bus.network.links)
   require every stop in before.to_bus.stops { after.to_bus.stops.has(stop) }
   claim after.is_no_worse_at(corner, before)
 

@@ -2,7 +2,7 @@
 part trip_rules
 
 import ./walks { Walk, Walks, is_no_longer, is_no_worse, is_path, total_ms }
-import ./ways { Link }
+import ./ways { Link, keeps_up_with }
 
 pub table Counting | title: Str {
   to_the_bus       | "to the bus"
@@ -57,6 +57,8 @@ fn is_longer(after: Walk?, before: Walk?) -> Bool {
 }
 
 pub fn Trips.has_longer_walk_than(self, other: Trips) -> Bool {
+  claim result == not every corner in 0..@to_bus.from.size { @is_no_worse_at(corner, other) }
+
   for corner, walk in @to_bus.from {
     if is_longer(walk, other.to_bus.from[corner]) { return true }
     if is_longer(@way_home(corner), other.way_home(corner)) { return true }

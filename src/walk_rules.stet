@@ -26,10 +26,10 @@ pub proof fn no_path_is_quicker(walks: Walks, path: [Link], start: Size, stop: S
   if path.size > 0 { no_path_is_quicker(walks, path[1..], path[0].to, stop) }
 }
 
-// With more links or more stops, the old walk can still be made.
+// With more or quicker links, or more stops, the old walk can still be made.
 pub proof fn more_never_lengthens(before: Walks, after: Walks, corner: Size) {
   require corner < before.from.size, after.from.size == before.from.size
-  require every link in before.network.links { after.network.links.has(link) }
+  require keeps_up_with(after.network.links, before.network.links)
   require every stop in before.stops { after.stops.has(stop) }
   claim is_no_longer(after.from[corner], before.from[corner])
   decreases before.from[corner]?.ms else 0

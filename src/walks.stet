@@ -4,7 +4,7 @@
 // fixed way, and to add a stop without starting again.
 part walk_rules
 
-import ./ways { Link }
+import ./ways { Link, keeps_up_with }
 
 // `arriving[corner]` has the numbers of the links that end at that corner.
 pub type Network { pub readonly links: List<Link>, pub readonly arriving: List<List<Size>> }

@@ -100,6 +100,13 @@ pub spec fn is_walkable(link: Link, ways: [Way], mode: Mode) -> Bool {
   }
 }
 
+// Each of the earlier links has one here that goes the same way, and takes no longer.
+pub spec fn keeps_up_with(links: [Link], earlier: [Link]) -> Bool {
+  every was in earlier {
+    any now in links { now.is_as_quick_as(was) }
+  }
+}
+
 // The links are exactly those that can be walked in this view.
 pub spec fn are_links_of(links: [Link], ways: [Way], mode: Mode) -> Bool {
   (every link in links { is_walkable(link, ways, mode) }) and every way in ways {
