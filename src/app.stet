@@ -3,7 +3,7 @@ part editing
 
 import ./camera { Bounds, Zoom }
 import ./cursor { Heading }
-import ./plan { Plan }
+import ./plan { Plan, have_same_ends }
 import ./reach { Minutes }
 import ./report { Report }
 import ./suggest { Suggestion }
@@ -53,6 +53,13 @@ pub type App {
   claim every pub method except [toggle_step_free] { @survey.mode == old @survey.mode }
   claim every pub method except [change_limit] { @survey.limit == old @survey.limit }
   claim every pub method except [toggle_counting] { @survey.counting == old @survey.counting }
+
+  // Today's walks and totals don't depend on the proposal.
+  claim identical(
+    @survey.trips_today,
+    survey.todays_trips(@town.value, @survey.mode, @survey.counting),
+  )
+  claim @survey.tally_today == reach.tally(@town.homes, @survey.trips_today, @survey.limit)
 
   // Nobody is counted at a stop that no bus passes, even after an undo.
   claim @survey.plan.has_bus_at_every_stop(@town.value)

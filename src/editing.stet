@@ -126,6 +126,38 @@ pub fn App.finish_crossing(edit self) {
       or (old @drawing == (way.from, way.kind) and way.to == old @cursor)
   }
 
+  // It's one edit, or it leaves the proposal as it was, with nothing new to undo.
+  claim if @earlier == old @earlier {
+    @survey.plan == old @survey.plan
+  } else {
+    (old self).draft_crossing() is some(drawn)
+      and @survey.plan.draws(drawn, old @survey.plan)
+      and @earlier == old @earlier + [Frozen.of(old @survey.plan)]
+  }
+
+  // A crossing that isn't there yet is refused only for the sake of a walk.
+  claim if @earlier == old @earlier and (old self).draft_crossing() is some(drawn) {
+    drawn.from == drawn.to
+      or (any way in @survey.plan.crossings {
+        have_same_ends(way, drawn) and way.kind == drawn.kind
+      })
+      or survey.lengthens_a_walk(
+        @town.value,
+        @survey.plan,
+        @survey.plan.with_crossing(drawn),
+        :with_stairs,
+      )
+      or survey.lengthens_a_walk(
+        @town.value,
+        @survey.plan,
+        @survey.plan.with_crossing(drawn),
+        :step_free,
+      )
+  }
+
+  claim identical(@survey.trips_today, old @survey.trips_today)
+  claim @survey.tally_today == old @survey.tally_today
+
   draft = @draft_crossing() else return
   if draft.from == draft.to { return @say("Move to the other end first.") }
   @drawing = none

@@ -23,7 +23,7 @@ pub fn Plan.with_stop(self, stop: Stop) -> Plan {
 
 // The crossing takes the place of any between the same corners, and is listed last.
 pub fn Plan.with_crossing(self, crossing: Way) -> Plan {
-  claim result.crossings.has(crossing), result.stops == @stops
+  claim result.crossings.has(crossing), result.draws(crossing, self)
   claim if every way in @crossings {
     crossing.is_as_good_as(way) or not way.joins(crossing.from, crossing.to)
   } {
@@ -32,6 +32,20 @@ pub fn Plan.with_crossing(self, crossing: Way) -> Plan {
 
   others = @crossings.filter(way => not way.joins(crossing.from, crossing.to))
   Plan { ..self, crossings: others + [crossing] }
+}
+
+// The claims' own wording of `Way.joins`, so that a slip in one doesn't change the other.
+pub spec fn have_same_ends(one: Way, other: Way) -> Bool {
+  min(one.from, one.to) == min(other.from, other.to)
+    and max(one.from, one.to) == max(other.from, other.to)
+}
+
+// The crossing is the newest, and the only one between its corners. All else is as it was.
+pub spec fn Plan.draws(self, crossing: Way, before: Plan) -> Bool {
+  @crossings == before.crossings.filter(way => not have_same_ends(way, crossing)) + [crossing]
+    and @crossings.count(way => have_same_ends(way, crossing)) == 1
+    and @stops == before.stops
+    and @candidates == before.candidates
 }
 
 // Each stop is on the route, or where a bus stops today, which may be another line's.

@@ -33,6 +33,10 @@ pub spec fn Survey.is_of(self, town: Town) -> Bool {
     and @comparison.is_of(town.homes, @trips_today, @trips, @limit)
 }
 
+pub fn todays_trips(town: Town, mode: Mode, counting: Counting) -> Trips {
+  Trips.new(Plan.today(town).walks(town, mode), counting)
+}
+
 pub fn Survey.new(
   town: Town,
   plan: Plan,
@@ -43,7 +47,7 @@ pub fn Survey.new(
   claim result.plan == plan, result.mode == mode, result.limit == limit, result.counting == counting
   claim result.is_of(town)
 
-  trips_today = Trips.new(Plan.today(town).walks(town, mode), counting)
+  trips_today = todays_trips(town, mode, counting)
   trips = Trips.new(plan.walks(town, mode), counting)
   Survey.counted(town, plan, mode, limit, counting, trips_today, trips)
 }
@@ -93,21 +97,30 @@ pub fn Survey.is_marked_too_far_home(self, corner: Size) -> Bool {
 
 // Whether any corner's walk, to the bus or home, is longer or gone by the second plan.
 pub fn lengthens_a_walk(town: Town, before: Plan, after: Plan, mode: Mode) -> Bool {
-  claim result or keeps_every_walk(town, before, after, mode)
+  claim every first: Survey, second: Survey {
+    if are_surveys_of(first, second, town, before, after, mode) {
+      agrees_with(result, first, second)
+    }
+  }
 
   was = Trips.new(before.walks(town, mode), :both_ways)
   now = Trips.new(after.walks(town, mode), :both_ways)
+  is_longer = now.has_longer_walk_than(was)
   prove every first: Survey, second: Survey {
-    if are_surveys_of(first, second, town, before, after, mode)
-        and (every corner in 0..town.corners.size { now.is_no_worse_at(corner, was) }) {
-      second.is_no_worse_than(first)
+    if are_surveys_of(first, second, town, before, after, mode) {
+      agrees_with(is_longer, first, second)
     }
   } by {
     times_agree(town, first, was)
     times_agree(town, second, now)
+    prove every corner in 0..town.corners.size {
+      if first.counting is :both_ways {
+        second.trips.is_no_worse_at(corner, first.trips) == now.is_no_worse_at(corner, was)
+      }
+    }
   }
 
-  now.has_longer_walk_than(was)
+  is_longer
 }
 
 // Everyone who had a walk by the other's plan has one by this plan, which takes no longer. That
@@ -134,9 +147,12 @@ spec fn are_surveys_of(
     and first.counting == second.counting
 }
 
-pub spec fn keeps_every_walk(town: Town, before: Plan, after: Plan, mode: Mode) -> Bool {
-  every first: Survey, second: Survey {
-    if are_surveys_of(first, second, town, before, after, mode) { second.is_no_worse_than(first) }
+// Counting to the bus, the surveys don't show that a walk home got longer.
+spec fn agrees_with(is_longer: Bool, first: Survey, second: Survey) -> Bool {
+  if is_longer {
+    first.counting is :to_the_bus or not second.is_no_worse_than(first)
+  } else {
+    second.is_no_worse_than(first)
   }
 }
 
