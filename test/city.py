@@ -109,10 +109,17 @@ write("route", "corner", [[corner] for corner in route])
 write("stops", "name corner", stops)
 write("candidates", "corner", [[corner] for corner in route])
 
+# No walk needs a footbridge beside a street, so stairs can replace that one.
+start, end, _ = next(way for way in ways if way[2] == "street")
 play([
     ("", "Proposal"),
     (".", "Moved"),
     ("\tb\x1b[C\r", "Added footbridge"),
+    ("t\x1b[D\r", "That would lengthen a walk"),
+    ("et\x1b[C\r", "Added stairs"),
+    ("\x1b[Db\x1b[C\r", "Replaced stairs with footbridge"),
+    (f"/{start}\rb/{end}\r\r", f"Added footbridge from {start}"),
+    (f"t/{start}\r\r", "Replaced footbridge with stairs"),
     ("g", "Best next stop"),
     ("\r", f"Added {RIM}-"),
     ("w", "Too far home"),
@@ -126,7 +133,7 @@ play([
 new_stops = [(row["name"], row["corner"]) for row in read("stops")]
 crossings = [(row["from"], row["to"], row["kind"]) for row in read("crossings")]
 assert len(new_stops) == len(stops) + 2 and new_stops[0][1] == route[6]
-assert crossings == [(route[15], name(RIM + 1, 15), "footbridge")]
+assert crossings == [(route[15], name(RIM + 1, 15), "footbridge"), (end, start, "stairs")]
 
 comparison = read("comparison")
 for view in ["with_stairs", "step_free"]:
