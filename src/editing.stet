@@ -155,6 +155,11 @@ pub fn App.finish_crossing(edit self) {
       )
   }
 
+  // App's claim on walks speaks only of the view and the counting that are on.
+  claim @survey.plan.includes(old @survey.plan)
+    or not (survey.lengthens_a_walk(@town.value, old @survey.plan, @survey.plan, :with_stairs)
+      or survey.lengthens_a_walk(@town.value, old @survey.plan, @survey.plan, :step_free))
+
   claim identical(@survey.trips_today, old @survey.trips_today)
   claim @survey.tally_today == old @survey.tally_today
 
