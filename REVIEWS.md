@@ -50,3 +50,56 @@ All on the built program, in a terminal:
   edited length is ignored, but `140 m` stops the proposal from opening. The message gives the line.
 - **May maps share a sheet by a link?** A sheet that links out of the map's folder stops the load,
   with "access is denied" and advice about package.stet that a planner can't use.
+
+## 2027-01-08, a second review, of a4b8988
+This one looked at the screen, the boxes and the terminal. No wrong walk or count was found. There are
+two small bugs in how the map is drawn, and the two above still stand. Each case below starts on the
+sample, at 80 by 24, unless it names another map.
+
+### What was tried
+All on the built program, in a terminal:
+- 60 random sessions. On 4,172 screens, the side panel's counts and times, and the number of each home
+  symbol on the map, matched a separate model. So did 321 rankings, and accepting any of their rows.
+  Resizing to tiny terminals in between, while zooming or opening boxes, broke nothing.
+- Editing keys while a box is open, boxes while drawing, pasted text, long lists of proposals and
+  candidates, and reaching every corner of irregular maps by the arrows.
+- Ctrl-Z and `fg`, a hangup, SIGTERM while ranking, and NO_COLOR. The terminal was always put back.
+- Odd names for the map's folder, other encodings and separators, repeated rows, a map inside
+  proposals/, and opening a proposal after it has become today's map.
+- A write that fails partway through a save. It left nothing behind, `q` still asked, and a second try
+  saved it.
+- Ranking with no stops at all, counting both ways. It took 6 s for 90,000 corners and 300 candidates,
+  and 46 s for 250,000 and 500.
+
+### Bugs, worst first
+1. **A step-free walk is drawn as stairs that can't be used,** where stairs and a street join the same
+   corners. Add the row `E4,F4,stairs,` to streets.csv. Press `f`, go to E4, and press `+` twice.
+   - Right: the street to Mercado, in pink. README.md says that the map shows the cursor's walk, and
+     this one takes the street.
+   - Seen: a line of `×`, which the help calls "stairs that the step-free view leaves out". Only 5 of
+     the walk's 17 pink cells are left. The side panel's 1:20 is right, but by the map that walk is
+     blocked, or takes the stairs. Stairs that are drawn there with `t` leave 1 pink cell.
+2. **Where two stops share a corner, the map shows the wrong one's number.** Add `Mercado sur,F4` to
+   stops.csv, and press Tab.
+   - Right: `[2]`, for Mercado. It's listed first, so it has the 760 residents, and it's the one that
+     `x` removes and `.` slides.
+   - Seen: `[6]`, which the list has as Mercado sur, with 0 residents. There's no 2 on the map. With
+     the cursor on that 6, `x` says "Removed Mercado."
+
+### For the owner to decide
+- **Should the load say which columns it ignored?** Add a `length` column to streets.csv, with 400 for
+  E4 to F4: Today is 3,974. Call the column `length_m`, and Today is 4,178, with no warning, since every
+  street is taken to be straight. `Length (m)` and `lenght` are ignored too.
+- **Are two ids the same if they differ by a no-break space?** Repeat M05's row in blocks.csv with one
+  (U+00A0) after the id, as a paste from a web page can leave. Its 68 residents count twice, for 7,753
+  in all. With a plain space, the load stops with "block M05 is listed twice".
+- **Should the ranking show each candidate's corner?** Name K6 `Avenida Las Torres esquina con
+  Jacaranda`, and K8 `Avenida Las Torres esquina con Cima`. `g` lists both as "Avenida Las Torres
+  esquina…", even at 200 columns, so you learn which is best only by adding it.
+- **Should a candidate's mark hide a loss?** Remove the stops at J1 and F1. H1's 62 residents lose the
+  bus, but the map has only `◇` there. A home that's too far home gets its mark beside the `◇`.
+- **Should `/` ignore accents, and find stops?** `Juarez`, `Penon` and `Mercado` all find nothing.
+- **Should stops' numbers be kept apart?** On a map that's 4.7 km square, with a stop every 240 m, stops
+  5 and 6 read as `56`, and 10 to 14 as `101112114`, before zooming in.
+- **Should a long ranking say that it's working?** Nothing on the screen shows it, and Ctrl-C waits for
+  it to end.
