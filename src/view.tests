@@ -1037,3 +1037,36 @@ test "on any small town, redrawing a crossing and undoing it follow the model" (
   trial.check(:draw(start, end, not is_stairs))
   trial.check(:undo)
 }
+
+test "q asks about work that r put aside, and u brings it back" {
+  var desk = sample_desk()
+  box = desk.press("{sample_bridge}rq")
+  expect not desk.session.has_quit()
+  expect box.contains("Earlier work isn't saved") and box.contains("u brings it back")
+  expect box.contains("y quit anyway") and box.contains("close") and not box.contains("s save")
+  expect desk.press("s") == box
+  expect desk.press("{escape}u").contains("Gain +665")
+  desk.press("sx\rq")
+  expect desk.session.has_quit()
+}
+
+test "q asks about work that was put aside, even if the proposal on the map is saved" {
+  var desk = sample_desk()
+  keys = each("sx\r{sample_bridge}o\r", "{sample_bridge}r/K8\rasx\r")
+  expect desk.press("{keys}q").contains("Earlier work isn't saved") and not desk.session.has_quit()
+  desk.press("y")
+  expect desk.session.has_quit()
+}
+
+test "q doesn't ask about work that was erased, undone or saved" {
+  var desk = sample_desk()
+  desk.press(
+    "{sample_bridge}{each("e", "u", "ruu", "sx\rr", "sx\r/K8\rasy\ro\r", "sx\r/K8\rasy\ru")}q"
+  )
+  expect desk.session.has_quit()
+}
+
+test "the box for opening warns only about the proposal on the map" {
+  expect screen_after("sa\r.o").contains("The one on the map isn't saved.")
+  expect not screen_after(".ro").contains("isn't saved")
+}
