@@ -1070,3 +1070,51 @@ test "the box for opening warns only about the proposal on the map" {
   expect screen_after("sa\r.o").contains("The one on the map isn't saved.")
   expect not screen_after(".ro").contains("isn't saved")
 }
+
+type Chore = slide_on | slide_back | mark | undo | reset | save | open(row: u8)
+
+// What a planner has done since the program started. `history` has what each `u` would bring back,
+// and whether `r` or opening took that away.
+data Diary { history: List<(Plan, Bool)> = [], kept: List<Plan> }
+
+fn Diary.follow(edit self, edit desk: Desk, chore: Chore) {
+  (before, saves) = (desk.app.survey.plan, storage.proposal_names("map").size)
+  desk.press(match chore {
+    :slide_on => "."
+    :slide_back => ","
+    :mark => "m"
+    :undo => "u"
+    :reset => "r"
+    :save => "s{saves}\r"
+    :open(row) => "o{down.repeat(row % saves)}\r"
+  })
+
+  after = desk.app.survey.plan
+  match chore {
+    :slide_on | :slide_back | :mark => if after != before { @history.push((before, false)) }
+    :undo => expect after == (@history.pop().map(((plan, _)) => plan) else before)
+    :reset | :open(_) => @history.push((before, true))
+    :save => {}
+  }
+
+  if chore is :save | :open(_) { @kept.push(after) }
+}
+
+test "whatever was done, q asks exactly when it would drop an unsaved proposal" (
+  chores: [Chore; 10],
+) {
+  run_as_written()           // Failed saves have their own test.
+  _ = screen_after(".s0\r")  // This was saved in an earlier session.
+  var desk = Desk.new(), diary = Diary { kept: [Plan.today(ravine_town())] }
+  for chore in chores {
+    diary.follow(edit desk, chore)
+    is_on_map = not diary.kept.has(desk.app.survey.plan)
+    is_aside = diary.history.any(((plan, was_taken)) => was_taken and not diary.kept.has(plan))
+
+    var quitter = Desk { app: desk.app, session: ui.Session.new((80, 24)) }
+    box = quitter.press("q")
+    expect quitter.session.has_quit() == not (is_on_map or is_aside)
+    expect box.contains("This proposal isn't saved") == is_on_map
+    expect box.contains("Earlier work isn't saved") == (is_aside and not is_on_map)
+  }
+}
