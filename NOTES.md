@@ -22,6 +22,7 @@
 10. A crossing that has just been added is the proposal's only one between its two corners.
 11. Drawing a crossing changes no stop, no candidate, no crossing between other corners, and none of
     today's numbers.
+12. `q` never drops an unsaved proposal without asking, whether it's on the map or was put aside.
 
 ## Other rules
 - The limit starts at five minutes, and the counting starts as "to the bus".
@@ -71,4 +72,6 @@
 - A proposal isn't opened if it no longer fits the map: if a corner is gone, a candidate is off the
   route, or a stop is neither on the route nor where one of today's is. Correct its sheets first.
 - Where corners share an x and a y, Up and Down go through them by height before moving on.
-- `q` asks before it drops unsaved work. Ctrl-C doesn't.
+- Proposals differ if their stops, crossings or candidates do, even just in their order.
+- If the proposal on the map and earlier work are both unsaved, `q` asks about the one on the map. Once
+  that's saved, the next `q` asks about the earlier work.

@@ -26,6 +26,10 @@ pub type Dialog =
   | open(List<Text>)
   | quit
 
+// A proposal that undoing can bring back. It was put aside if going back to today or opening
+// another took its place, and not an edit.
+data Earlier { plan: Frozen<Plan>, is_put_aside: Bool }
+
 // This is copied for every key, so whatever is large is Frozen.
 pub type App {
   pub readonly town: Frozen<Town>,
@@ -42,8 +46,9 @@ pub type App {
   pub selected: Size = 0,
   // What the last key did, or why it did nothing.
   pub notice: Text = "",
-  last_saved: Frozen<Plan>? = none,
-  earlier: List<Frozen<Plan>> = [],
+  // Every proposal that has been saved or opened since the program started.
+  saved: List<Frozen<Plan>> = [],
+  earlier: List<Earlier> = [],
   // Where on the route the last slide ended, which matters if the bus passes that corner twice.
   route_position: Int = 0,
 }
@@ -63,7 +68,13 @@ pub type App {
 
   // Nobody is counted at a stop that no bus passes, even after an undo.
   claim @survey.plan.has_bus_at_every_stop(@town.value)
-  claim every plan in @earlier { plan.has_bus_at_every_stop(@town.value) }
+  claim every step in @earlier { step.plan.has_bus_at_every_stop(@town.value) }
+
+  // Work that was put aside stays until it's brought back, and no edit passes for a save.
+  claim every pub method except [undo] {
+    every step in old @earlier { @earlier.has(step) }
+  }
+  claim every pub method except [mark_saved, open] { @saved == old @saved }
 
   // Only these can lengthen a walk or stop counting one, so adding a stop or a crossing can't.
   claim every pub method except [
@@ -148,13 +159,20 @@ pub fn App.compare(edit self) {
   @ask(:comparison(summary))
 }
 
+fn App.is_unsaved(self, plan: Plan) -> Bool {
+  plan != Plan.today(@town.value) and @saved.all(saved => saved.value != plan)
+}
+
+pub fn App.shows_unsaved_work(self) -> Bool { @is_unsaved(@survey.plan) }
+
+// Whether quitting would drop an unsaved proposal, either on the map or put aside.
 pub fn App.has_unsaved_work(self) -> Bool {
-  is_saved = @last_saved is some(saved) and saved.value == @survey.plan
-  not is_saved and @survey.plan != Plan.today(@town.value)
+  @shows_unsaved_work() or @earlier.any(step => step.is_put_aside and @is_unsaved(step.plan.value))
 }
 
 pub fn App.mark_saved(edit self, name: Str) {
-  (@dialog, @last_saved) = (none, Frozen.of(@survey.plan))
+  @dialog = none
+  @saved.push(Frozen.of(@survey.plan))
   @say("Saved in proposals/{name}, with its comparison.")
 }
 

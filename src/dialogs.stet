@@ -98,7 +98,7 @@ pub fn list_proposals(edit app: App, folder: Path) {
 
 fn open(edit app: App, folder: Path, names: [Text]) {
   ui.dialog("open", "Open a proposal", () => {
-    if app.has_unsaved_work() {
+    if app.shows_unsaved_work() {
       ui.label("The one on the map isn't saved.", Style { color: palette.red })
     }
 
@@ -118,8 +118,16 @@ fn open_named(edit app: App, folder: Path, name: Str) {
 }
 
 fn confirm_quit(edit app: App) {
-  ui.dialog("quit", "This proposal isn't saved", () => {
-    if ui.is_pressed(:char('s'), help: "save") { app.ask(:save) }
+  is_on_map = app.shows_unsaved_work()
+  title = if is_on_map { "This proposal isn't saved" } else { "Earlier work isn't saved" }
+  ui.dialog("quit", title, () => {
+    if is_on_map {
+      if ui.is_pressed(:char('s'), help: "save") { app.ask(:save) }
+    } else {
+      // Saving isn't offered, since that would save the wrong proposal.
+      ui.text("After Esc, u brings it back. That may take more than one press.")
+    }
+
     if ui.is_pressed(:char('y'), help: "quit anyway") { ui.quit() }
     close_on_escape(edit app)
   })

@@ -4,23 +4,27 @@ part of app
 import ./town { Stop }
 import ./wording
 
-fn App.adopt(edit self, plan: Plan, take notice: Text) {
+fn App.adopt(edit self, plan: Plan, take notice: Text, puts_aside: Bool = false) {
   proved require plan.has_bus_at_every_stop(@town.value)
   claim @survey.plan == plan
   claim if plan.includes(old @survey.plan) { @survey.is_no_worse_than(old @survey.value) }
 
-  @earlier.push(Frozen.of(@survey.plan))
+  @earlier.push(Earlier { plan: Frozen.of(@survey.plan), is_put_aside: puts_aside })
   @measure(plan, @survey.mode, @survey.limit, @survey.counting)
   @say(notice)
 }
 
 pub fn App.undo(edit self) {
-  plan = @earlier.pop() else return @say("There's nothing to undo.")
-  @measure(plan.value, @survey.mode, @survey.limit, @survey.counting)
+  step = @earlier.pop() else return @say("There's nothing to undo.")
+  @measure(step.plan.value, @survey.mode, @survey.limit, @survey.counting)
   @say("Undone.")
 }
 
-pub fn App.reset(edit self) { @adopt(Plan.today(@town.value), "Back to today's stops.") }
+pub fn App.reset(edit self) {
+  claim @has_unsaved_work() == (old self).has_unsaved_work()
+
+  @adopt(Plan.today(@town.value), "Back to today's stops.", puts_aside: true)
+}
 
 // The route, or another line's stops, may have changed since the plan was saved.
 pub fn App.open(edit self, name: Str, plan: Plan) {
@@ -30,13 +34,17 @@ pub fn App.open(edit self, name: Str, plan: Plan) {
     @survey.plan == old @survey.plan
   }
 
+  // Unsaved work still counts as that, unless it's the same as the proposal that's opened.
+  claim if (old self).shows_unsaved_work() and plan != old @survey.plan { @has_unsaved_work() }
+
   if plan.stops.first_where(stop => not @town.has_bus_at(stop.corner)) is some(stranded) {
     corner = @town.corners[stranded.corner].id
     return @say("Can't open: no bus passes {stranded.name}, at corner {corner}.")
   }
 
-  (@dialog, @last_saved) = (none, Frozen.of(plan))
-  @adopt(plan, "Opened {name}. To get back what you had, press u.")
+  @dialog = none
+  @saved.push(Frozen.of(plan))
+  @adopt(plan, "Opened {name}. To get back what you had, press u.", puts_aside: true)
 }
 
 // Moves the cursor to the next or the previous stop. From elsewhere, it goes to the corner's own.
@@ -132,7 +140,8 @@ pub fn App.finish_crossing(edit self) {
   } else {
     (old self).draft_crossing() is some(drawn)
       and @survey.plan.draws(drawn, old @survey.plan)
-      and @earlier == old @earlier + [Frozen.of(old @survey.plan)]
+      and @earlier
+        == old @earlier + [Earlier { plan: Frozen.of(old @survey.plan), is_put_aside: false }]
   }
 
   // A crossing that isn't there yet is refused only for the sake of a walk.
