@@ -58,3 +58,16 @@ test "a missing sheet is reported" {
   expect main() == 1
   expect Log.lines == ["reach: map/corners.csv: no such file or folder"]
 }
+
+test "an elevation that stands for no data stops the load" {
+  run_as_written()
+  (cell, shown) = each(("-9999", "-9,999"), ("0", "0"))
+  corners = Fs.files["map/corners.csv"].replace("2139299,2340.2", "2139299,{cell}")
+  Fs.files["map/corners.csv"] = corners
+  Stdin.after(1s, "q")
+  expect main() == 1
+  expect Log.lines == [
+    "reach: streets.csv: line 37: E4 at 2,343.7 metres and F4 at {shown} metres differ in"
+      + " elevation by more than the length between them plus 30 metres",
+  ]
+}

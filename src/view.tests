@@ -346,9 +346,15 @@ test "a home that loses the bus is marked so, and still counts as too far home" 
 
 const sample = embed "../sample/"
 
-fn sample_desk() -> Desk {
+// Puts the sample on the disk, with each of these rows at the end of its sheet.
+fn write_sample(added: [(Str, Str)] = []) {
   run_as_written()  // Failed reads and saves have their own tests.
   for (name, bytes) in sample { Fs.files["sample/{name}"] = copy bytes }
+  for (sheet, row) in added { Fs.files["sample/{sheet}.csv"].extend("{row}\n") }
+}
+
+fn sample_desk(added: [(Str, Str)] = []) -> Desk {
+  write_sample(added)
   Desk.new(storage.load_town("sample"))
 }
 
@@ -1117,4 +1123,26 @@ test "whatever was done, q asks exactly when it would drop an unsaved proposal" 
     expect box.contains("This proposal isn't saved") == is_on_map
     expect box.contains("Earlier work isn't saved") == (is_aside and not is_on_map)
   }
+}
+
+// Z1 is 40 metres from F4, which is at 2,340.2.
+test "the map's stairs may climb by their length plus 30 metres, and no more" {
+  stairs = ("streets", each("F4,Z1,stairs,", "Z1,F4,stairs,"))
+  var desk = sample_desk([("corners", "Z1,474610,2139299,2410.2"), stairs])
+  expect desk.press("").contains("Today 4,178")
+
+  _ = sample_desk([("corners", "Z1,474610,2139299,2410.3"), stairs]) catch e {
+    expect e.message.starts_with("streets.csv: line 159: ")
+    expect e.message.contains("Z1 at 2,410.3 metres") and e.message.contains("F4 at 2,340.2 metres")
+    return
+  }
+
+  panic("the map should have been refused")
+}
+
+test "a proposal's crossing may be as steep as the planner likes" {
+  var desk = sample_desk([("corners", "Z1,474610,2139299,2500")])
+  expect desk.press("/F4\rt/Z1\r\r").contains("Added stairs from F4 to Z1")
+  drawn = desk.app.survey.plan
+  expect desk.press("sa\rro\r").contains("Opened a.") and desk.app.survey.plan == drawn
 }
