@@ -138,3 +138,30 @@ test "a damaged sheet is read or refused, and never panics" (position: u8, byte:
     add_blocks(edit town, sheets[2])
   })
 }
+
+fn decimal(centimetres: Int) -> Text { (F64(centimetres) / 100.0).to_fixed(2) }
+
+// In centimetres, the corners are five times `apart` from each other, and a given length is `bend`
+// more than that.
+test "a map loads exactly when no connection is steeper than its length allows" (
+  kind: Kind,
+  apart: u16,
+  bend: u16?,
+  base: i16,
+  beyond: i8,
+) {
+  straight = 5 * Int(apart)
+  given = bend.map(extra => max(straight + extra, 1))
+  excess = each(Int(beyond), 0, 1)
+  rise = each(1, -1) * ((given else straight) + 30_00 + excess)
+  var town = read_corners("""
+    id,x,y,elevation
+    a,1000,0,{decimal(base)}
+    b,{decimal(1000_00 + 3 * Int(apart))},{decimal(4 * Int(apart))},{decimal(base + rise)}
+    """)
+  rows = ["a,b", "b,a"].map(ends => "{ends},{kind.name},{given.map(decimal) else ""}")
+  sheet = "from,to,kind,length\n{rows.join("\n")}"
+  found = problem(() => add_streets(edit town, sheet))
+  expect found.starts_with(if excess > 0 { "line 2: a at " } else { "no problem" })
+  expect read_crossings(town, sheet).size == 2
+}
