@@ -61,6 +61,8 @@
   that shortens nobody's walk isn't suggested.
 - A mistake in a sheet stops the load, with its line. Nothing is guessed, so a census's `*` in place
   of a population has to be filled in. A street's length can't be far below the straight line.
+- A connection's rise is compared with its length after both are rounded to the centimetre. The message
+  gives the first line that's too steep, with both corners' ids and elevations.
 - A map is refused as being in degrees if three corners in four are less than 2 from its middle, in x
   and in y, and that middle is within 180 of zero.
 - A proposal is a list of stops, and not of changes. So if stops.csv gains a stop later, an opened

@@ -2,10 +2,12 @@
 import csv
 import ./town { Stop, Town, homes_of_block }
 import ./ways { Corner, Kind, Point, Way }
+import ./wording
 
 const max_coordinate_metres = 100_000_000
 const max_length_metres = 3 * max_coordinate_metres
 const max_elevation_metres = 10_000
+const max_extra_rise_metres = 30
 const max_block_residents = 1_000_000_000
 
 pub data Invalid { message: Text }
@@ -105,9 +107,24 @@ fn way_of(town: Town, row: WayRow) -> Way {
   Way { ..straight, length }
 }
 
+// A GIS may write -9999 or 0 for an elevation that it lacks, which shows as an impossible slope.
+fn check_rise(town: Town, way: Way, has_given_length: Bool) {
+  (start, end) = (town.corners[way.from], town.corners[way.to])
+
+  // A straight way is a centimetre long even if its ends are one above the other.
+  length = if start.at == end.at and not has_given_length { 0 } else { way.length }
+  if way.rise.abs() > length + max_extra_rise_metres * 100 {
+    fail invalid(
+      "{wording.elevation(start)} and {wording.elevation(end)} differ in elevation by more than"
+        + " the length between them plus {max_extra_rise_metres} metres"
+    )
+  }
+}
+
 pub fn add_streets(edit town: Town, text: Str) {
   each_row<WayRow>(text, row => {
     way = way_of(town, row)
+    check_rise(town, way, has_given_length: row.length is not none)
     town.ways.push(way)
     if row.name is some(name) {
       for end in [way.from, way.to] { town.street_names[end].push_unique(name) }

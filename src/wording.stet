@@ -32,6 +32,12 @@ pub fn metres(centimetres: Int) -> Text { "{(centimetres + 50).floor_div(100).wi
 
 expect metres(2310_50) == "2,311 m" and metres(-3_20) == "-3 m"
 
+// This doesn't round, so that the planner can find the number in corners.csv.
+pub fn elevation(corner: Corner) -> Text {
+  number = (F64(corner.elevation) / 100.0).to_fixed(2).without_trailing_zeros().with_commas()
+  "{corner.id} at {number} metres"
+}
+
 pub fn crossing(corners: [Corner], way: Way) -> Text {
   ends = "from {corners[way.from].id} to {corners[way.to].id}"
   "{way.kind.name} {ends}: {metres(way.length)}, slope {percent(way.rise.abs(), way.length)}"
