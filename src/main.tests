@@ -71,3 +71,12 @@ test "an elevation that stands for no data stops the load" {
       + " elevation by more than the length between them plus 30 metres",
   ]
 }
+
+test "a block that's repeated with a no-break space stops the load" {
+  run_as_written()
+  id = each("M05\u{a0}", "\u{202f}M05")
+  Fs.files["map/blocks.csv"].extend("{id},68,E1 F1 F2 E2\n")
+  Stdin.after(1s, "q")
+  expect main() == 1
+  expect Log.lines == ["reach: blocks.csv: line 72: block M05 is listed twice"]
+}

@@ -165,3 +165,8 @@ test "a map loads exactly when no connection is steeper than its length allows" 
   expect found.starts_with(if excess > 0 { "line 2: a at " } else { "no problem" })
   expect read_crossings(town, sheet).size == 2
 }
+
+test "ids that differ by more than the spaces around them are different" {
+  other = each("M 1", "m  1", "m\u{a0}1", "m 1\u{200b}", "m 01")
+  expect homes("m 1,7,a\n{other},5,b") == [(0, 7), (1, 5)]
+}

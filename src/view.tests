@@ -1146,3 +1146,31 @@ test "a proposal's crossing may be as steep as the planner likes" {
   drawn = desk.app.survey.plan
   expect desk.press("sa\rro\r").contains("Opened a.") and desk.app.survey.plan == drawn
 }
+
+fn rewrite_sample(sheet: Str, text: Str, replacement: Str) {
+  edit bytes = Fs.files["sample/{sheet}.csv"]
+  expect bytes.contains(text)
+  bytes = bytes.replace(text, replacement)
+}
+
+test "a no-break space is dropped from a cell, and separates a block's corners" {
+  write_sample()
+  rewrite_sample("stops", "Mercado,F4", "Mercado,F4\u{a0}")
+  rewrite_sample("blocks", "M05,68,E1 F1", "M05,68,E1\u{a0}F1")
+  var desk = Desk.new(storage.load_town("sample"))
+  expect desk.press("").contains("Today 4,178")
+}
+
+test "a no-break space is dropped from a heading" {
+  write_sample()
+  rewrite_sample("streets", "\n", ",\n")
+  rewrite_sample("streets", "name,\n", "name,length\u{a0}\n")
+  rewrite_sample("streets", "E4,F4,street,Pirul,", "E4,F4,street,Pirul,400")
+  var desk = Desk.new(storage.load_town("sample"))
+  expect desk.press("").contains("Today 3,974")
+}
+
+test "a no-break space is dropped from what's typed" {
+  expect screen_after("/east_foot\u{a0}\r") == screen_after("/east_foot\r")
+  expect screen_after("sa\rsa\u{a0}\r").contains("there's already a proposal called a")
+}
