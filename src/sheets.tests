@@ -1,3 +1,5 @@
+import random
+
 const two_corners = "id,x,y,elevation\na,0,0,100\nb,30,40,102.5\n"
 
 fn with_streets(text: Str) -> Town {
@@ -169,4 +171,91 @@ test "a map loads exactly when no connection is steeper than its length allows" 
 test "ids that differ by more than the spaces around them are different" {
   other = each("M 1", "m  1", "m\u{a0}1", "m 1\u{200b}", "m 01")
   expect homes("m 1,7,a\n{other},5,b") == [(0, 7), (1, 5)]
+}
+
+// Unicode's spaces, but for the two that end a row.
+const spaces = " \t\u{b}\u{c}\u{85}\u{a0}\u{1680}\u{2000}\u{2001}\u{2002}\u{2003}\u{2004}\u{2005}"
+  + "\u{2006}\u{2007}\u{2008}\u{2009}\u{200a}\u{2028}\u{2029}\u{202f}\u{205f}\u{3000}"
+
+// Each sheet ends in two columns with no heading, as a spreadsheet may leave them.
+const whole_map = [
+  "id,x,y,elevation,,\na,0,0,100,,\nb,30,40,102.5,,",
+  "From,to,kind,name,length,,\na,b,stairs,El Pirul,60,,\n,,,,,,\nb,a,street,,,,",
+  "id,residents,corners,,\nm,7,a b,,\nn,5,b,,",
+  "corner,,\na,,\nb,,",
+  "name,corner,,\n,a,,\nLa Cima,b,,",
+  "name,x,y,,\nHonda,1,2,,\nHonda,3,4,,",
+]
+
+// The map and a proposal's crossings, or why they're refused.
+fn outcome(sheets: [Text]) -> (Town, List<Way>, Text) {
+  var town = Town {}, crossings = List<Way>()
+  refusal = problem(() => {
+    town = read_corners(sheets[0])
+    add_streets(edit town, sheets[1])
+    add_blocks(edit town, sheets[2])
+    add_route(edit town, sheets[3])
+    town.stops = read_stops(town, sheets[4])
+    town.candidates = read_candidates(town, sheets[4])
+    add_ravines(edit town, sheets[5])
+    crossings = read_crossings(town, sheets[1])
+  })
+
+  (town, crossings, refusal)
+}
+
+fn gap(edit rng: random.Rng, at_least: Size) -> Text {
+  kinds = spaces.char_list()
+  List.filled_by(at_least + rng.below(3), _ => "{kinds[rng.below(kinds.size)]}").join("")
+}
+
+// Puts spaces around the cells and between a block's corners, and puts some cells in quotes.
+fn padded(sheet: Str, edit rng: random.Rng) -> Text {
+  var rows = List<Text>()
+  for row in sheet.lines() {
+    var cells = List<Text>()
+    for cell in row.split(',') {
+      (before, after) = (gap(edit rng, at_least: 0), gap(edit rng, at_least: 0))
+      inner = cell.replace("a b", "a{gap(edit rng, at_least: 1)}b")
+      quote = if rng.below(4) == 0 { "\"" } else { "" }
+      cells.push("{quote}{before}{inner}{after}{quote}")
+    }
+
+    rows.push(cells.join(","))
+  }
+
+  rows.join("\n")
+}
+
+type Slip = repeat_row | drop_cell | change_cell(Word)
+
+table Word | text: Str {
+  blank    | ""
+  corner   | "a"
+  heading  | "corner"
+  number   | "7"
+}
+
+test "spaces of any kind around its cells never change how a map is loaded or refused" (
+  seed: u64,
+  slip: Slip,
+  place: (u8, u8, u8),
+) {
+  var sheets = whole_map.map(sheet => "{sheet}"), rng = random.new(seed)
+  expect outcome(sheets).2 == "no problem"
+  if each(false, true) {
+    edit sheet = sheets[place.0 % sheets.size]
+    var rows = csv.rows(sheet, ',')
+    row = place.1 % rows.size
+    column = place.2 % rows[row].size
+    match slip {
+      :repeat_row => rows.push(rows[row])
+      :drop_cell => _ = rows[row].remove(column)
+      :change_cell(word) => rows[row][column] = word.text
+    }
+
+    sheet = rows.map(cells => cells.join(",")).join("\n")
+  }
+
+  expect outcome(sheets.map(sheet => padded(sheet, edit rng))) == outcome(sheets)
 }
