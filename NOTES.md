@@ -23,6 +23,7 @@
 11. Drawing a crossing changes no stop, no candidate, no crossing between other corners, and none of
     today's numbers.
 12. `q` never drops an unsaved proposal without asking, whether it's on the map or was put aside.
+13. Changing the kind of space around a cell never changes what's loaded or refused.
 
 ## Other rules
 - The limit starts at five minutes, and the counting starts as "to the bus".
@@ -61,6 +62,9 @@
   that shortens nobody's walk isn't suggested.
 - A mistake in a sheet stops the load, with its line. Nothing is guessed, so a census's `*` in place
   of a population has to be filled in. A street's length can't be far below the straight line.
+- A space is any of Unicode's White_Space characters. A corner's id can't have one inside it, since no
+  block could name that corner. They're also dropped around a search and a proposal's name.
+- A quoted cell's spaces go inside its quotes. One of any kind outside them stops the load.
 - A connection's rise is compared with its length after both are rounded to the centimetre. The message
   gives the first line that's too steep, with both corners' ids and elevations.
 - A map is refused as being in degrees if three corners in four are less than 2 from its middle, in x

@@ -1,6 +1,7 @@
 // The state of the interface, and what the planner can do to it. It knows nothing about the screen.
 part editing
 
+import unicode
 import ./camera { Bounds, Zoom }
 import ./cursor { Heading }
 import ./plan { Plan, have_same_ends }
@@ -150,7 +151,7 @@ pub fn App.ask(edit self, take dialog: Dialog) { (@dialog, @typed, @selected) = 
 pub fn App.search(edit self) {
   @dialog = none
   if @typed.is_blank() { return }
-  @cursor = cursor.search(@town.value, @cursor, @typed.trim())
+  @cursor = cursor.search(@town.value, @cursor, unicode.trim(@typed))
     else return @say("No corner or street is called {@typed}.")
 }
 

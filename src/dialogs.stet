@@ -1,4 +1,5 @@
 // The boxes that open over the map.
+import unicode
 import extra/term_ui as ui
 import extra/tui { Style }
 import ./app { App }
@@ -83,7 +84,7 @@ fn save(edit app: App, folder: Path) {
 }
 
 fn save_as_typed(edit app: App, folder: Path) {
-  name: Text = app.typed.trim()
+  name: Text = unicode.trim(app.typed)
   storage.save_proposal(folder, name, app.town.value, app.survey.plan, app.survey.limit) catch e {
     return app.say("Can't save: {e.message}")
   }

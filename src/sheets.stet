@@ -1,5 +1,6 @@
 // The CSV sheets that describe a town or a plan. Every number and reference is checked here.
 import csv
+import unicode
 import ./town { Stop, Town, homes_of_block }
 import ./ways { Corner, Kind, Point, Way }
 import ./wording
@@ -21,21 +22,41 @@ data StopRow is csv.Csv { name: Text?, corner: Text }
 
 fn invalid(message: Str) -> Invalid { Invalid { message } }
 
+// Passes the next row on to `tidied`, with each cell changed by `tidy`. Returns false at the end.
+fn relay_row(edit rows: csv.Reader, edit tidied: csv.LineReader, tidy: fn(Str) -> Text) -> Bool {
+  if not (rows.next() catch e { fail invalid("{e}") }) { return false }
+  var row = ""
+  csv.add_exact_row(edit row, rows.row.map(cell => tidy(cell)), ',', line_ending: :lf)
+  for line in row.trim_suffix("\n").split('\n') {
+    if tidied.add_line("{line}\n") is :invalid(kind) {
+      fail invalid("{csv.ParseError { line: rows.line, kind }}")
+    }
+  }
+
+  true
+}
+
 // Passes each row to `handle`, and adds the row's line to whatever that finds wrong.
 fn each_row<T: csv.Csv + Owned>(text: Str, handle: fn(T) fails Invalid) fails Invalid {
-  options = csv.RecordOptions { allow_missing: ["name", "length"], trim_cells: true }
-  var reader = csv.named_reader(text, ',') catch e { fail invalid("{e}") }
-  reader.rename_columns(name => name.trim().lower_ascii()) catch e { fail invalid("{e}") }
+  options = csv.RecordOptions { allow_missing: ["name", "length"] }
+
+  // The library only trims plain spaces and tabs, so the cells are trimmed before it decodes them.
+  var rows = csv.reader(text, ','), reader = csv.named_line_reader(',')
+  reader.max_row_bytes = Size.largest()
+  _ = relay_row(edit rows, edit reader, name => unicode.trim(name).lower_ascii())
   for column in csv.column_names<T>() {
     if not reader.names.has(column) and not options.allow_missing.has(column) {
       fail invalid("line 1: no column is named {column}")
     }
   }
 
-  while (reader.next() catch e { fail invalid("{e}") }) {
+  while relay_row(edit rows, edit reader, cell => unicode.trim(cell)) {
     if reader.row.all(cell => cell.is_blank()) { continue }
-    row = reader.decode<T>(options) catch e { fail invalid("{e}") }
-    handle(row) catch e { fail invalid("line {reader.line}: {e.message}") }
+    row = reader.decode<T>(options) catch e {
+      fail invalid("{csv.RecordError { ..e, line: rows.line }}")
+    }
+
+    handle(row) catch e { fail invalid("line {rows.line}: {e.message}") }
   }
 }
 
@@ -76,7 +97,7 @@ fn looks_like_degrees(corners: [Corner]) -> Bool {
 pub fn read_corners(text: Str) -> Town {
   var town = Town {}
   each_row<CornerRow>(text, row => {
-    if row.id.words().count() != 1 { fail invalid("a corner's id has to be one word") }
+    if unicode.words(row.id).size != 1 { fail invalid("a corner's id has to be one word") }
     if town.corner_numbers.has(row.id) { fail invalid("corner {row.id} is listed twice") }
     elevation = centimetres("elevation", row.elevation, max_elevation_metres)
     town.corner_numbers[row.id] = town.corners.size
@@ -142,7 +163,7 @@ pub fn add_blocks(edit town: Town, text: Str) {
     }
 
     // A polygon's outline repeats its first corner, which mustn't get two shares for that.
-    corners = Set.of(row.corners.words().map(id => corner_number(town, id))).keys()
+    corners = Set.of(unicode.words(row.corners).map(id => corner_number(town, id))).keys()
     if corners.is_empty() { fail invalid("block {row.id} has no corners") }
     town.homes.append(homes_of_block(row.id, row.residents, corners))
   })

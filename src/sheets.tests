@@ -259,3 +259,15 @@ test "spaces of any kind around its cells never change how a map is loaded or re
 
   expect outcome(sheets.map(sheet => padded(sheet, edit rng))) == outcome(sheets)
 }
+
+test "a line break around a quoted cell is dropped too, and still counts as a line" {
+  expect block_problem("\"m\r\n\",7,a\n\nm,7,b") == "line 5: block m is listed twice"
+  expect block_problem("\"m\n\",7,a\n\nn,*,b").contains("line 5")
+  expect block_problem("\"m\n\",7,a\n\nn,7").contains("line 5")
+  town = with_streets("from,to,kind,name\na,b,street,\"\nEl\r\n\nPirul\"")
+  expect town.street_names[0] == ["El\r\n\nPirul"]
+}
+
+test "a corner's id can't hold a space of any kind, since no block could name it" {
+  expect corner_problem("a\u{a0}b,0,0,0") == "line 2: a corner's id has to be one word"
+}
