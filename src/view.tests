@@ -1174,3 +1174,22 @@ test "a no-break space is dropped from what's typed" {
   expect screen_after("/east_foot\u{a0}\r") == screen_after("/east_foot\r")
   expect screen_after("sa\rsa\u{a0}\r").contains("there's already a proposal called a")
 }
+
+test "where stops share a corner, the map shows the number of the one that x removes" {
+  var desk = sample_desk([("stops", "Mercado sur,F4")])
+  expect desk.press("\t").contains("[2]")
+  screen = desk.press("x")
+  expect screen.contains("Removed Mercado.") and screen.contains("[5]")
+  expect screen.contains("5 Mercado sur 760")
+}
+
+test "the cursor's brackets hold its own stop's number, however close another is" {
+  var desk = sample_desk([("corners", "Z1,474571,2139299,2340.2"), ("stops", "Otra,Z1")])
+  expect desk.press("/F4\r").contains("[2]") and desk.press("/Z1\r").contains("[6]")
+}
+
+test "at a corner with no stop, the cursor's brackets don't hold another corner's number" {
+  var desk = sample_desk([("corners", "Z1,474571,2139299,2340.2")])
+  screen = desk.press("/Z1\rx")
+  expect screen.contains("There's no stop here.") and not screen.contains("[2]")
+}
