@@ -24,6 +24,7 @@
     today's numbers.
 12. `q` never drops an unsaved proposal without asking, whether it's on the map or was put aside.
 13. Changing the kind of space around a cell never changes what's loaded or refused.
+14. The stop's number that the map shows at the cursor is the one that the program uses.
 
 ## Other rules
 - The limit starts at five minutes, and the counting starts as "to the bus".
@@ -40,6 +41,9 @@
 - A block's residents are shared evenly among the corners that are listed for it.
 - A walk of exactly the limit is within it. Times are shown rounded up, and percentages rounded down.
 - Of two stops that are equally quick, the one that's listed first gets the residents, each way.
+- Where stops share a corner, the map shows the number of the one that's listed first, which is the one
+  that's removed or slid. The cursor's brackets hold its own stop's number, or none if it has no stop,
+  and hide any other number that would be between them.
 - Today and the proposal are always compared in the same view, at the same limit, by the same counting.
 - Connections join only at the corners that they name, even if their lines cross on the map.
 - The bus route isn't itself a connection, since a bus can use a road that nobody can walk.

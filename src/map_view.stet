@@ -135,24 +135,50 @@ fn Scene.label(self, edit frame: Frame, corner: Size, text: Str, style: Style) {
   frame.put(column, row, text, style)
 }
 
+// Some cells that are side by side.
+data Span { column: Int, row: Int, width: Int }
+
+fn Span.overlaps(self, other: Span) -> Bool {
+  @row == other.row and @column < other.column + other.width and other.column < @column + @width
+}
+
+fn Scene.span(self, corner: Size, width: Int) -> Span {
+  (column, row) = @dot(corner).cell()
+  Span { column, row, width }
+}
+
+fn stop_label(number: Size) -> Text { "{number + 1}" }
+
+// The cells between the cursor's brackets. A long number moves in from the edge, which would cut
+// it.
+fn Scene.cursor_span(self, columns: Size) -> Span {
+  number = @app.survey.plan.stop_at(@app.cursor)
+    else return @span(@app.cursor, if @is_beside_candidate(@app.cursor) { 2 } else { 1 })
+  span = @span(@app.cursor, stop_label(number).size)
+  Span { ..span, column: min(span.column, columns - 1 - span.width) }
+}
+
+// A corner has the number of its first stop. What's between the brackets is left to `draw_cursor`.
 fn Scene.draw_stops(self, edit frame: Frame) {
   for candidate in @app.survey.plan.candidates {
     @label(edit frame, candidate.corner, "◇", Style { color: palette.amber, bold: true })
   }
 
+  bracketed = @cursor_span(frame.columns)
+  var numbered = Set<Size>()
   for number, stop in @app.survey.plan.stops {
-    @label(edit frame, stop.corner, "{number + 1}", palette.stop_style)
+    if numbered.has(stop.corner) { continue }
+    numbered.add(stop.corner)
+    text = stop_label(number)
+    if @span(stop.corner, text.size).overlaps(bracketed) { continue }
+    @label(edit frame, stop.corner, text, palette.stop_style)
   }
 }
 
 fn Scene.draw_cursor(self, edit frame: Frame) {
-  (column, row) = @dot(@app.cursor).cell()
-  width = if @app.survey.plan.stop_at(@app.cursor) is some(number) {
-    "{number + 1}".size
-  } else if @is_beside_candidate(@app.cursor) {
-    2
-  } else {
-    1
+  Span { column, row, width } = @cursor_span(frame.columns)
+  if @app.survey.plan.stop_at(@app.cursor) is some(number) {
+    frame.put(column, row, stop_label(number), palette.stop_style)
   }
 
   frame.put(column - 1, row, "[", palette.cursor_style)

@@ -12,6 +12,11 @@ pub fn Plan.stop_at(self, corner: Size) -> Size? {
   claim (result is none) == every stop in @stops { stop.corner != corner }
   claim if result is some(number) { number < @stops.size and @stops[number].corner == corner }
 
+  // Of several, it's the one that's listed first, which also gets the residents.
+  claim if result is some(number) {
+    every stop in @stops[..number] { stop.corner != corner }
+  }
+
   @stops.find_where(stop => stop.corner == corner)
 }
 
