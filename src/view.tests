@@ -1193,3 +1193,31 @@ test "at a corner with no stop, the cursor's brackets don't hold another corner'
   screen = desk.press("/Z1\rx")
   expect screen.contains("There's no stop here.") and not screen.contains("[2]")
 }
+
+// The map's symbols and colors.
+fn Desk.map(self) -> List<List<tui.Run>> {
+  var frame = tui.Frame.new((52, 21))
+  map_view.draw(edit frame, @app)
+  frame.runs()
+}
+
+test "stairs beside a street don't make a step-free walk look blocked" {
+  var plain = sample_desk(), desk = sample_desk([("streets", "E4,F4,stairs,")])
+  if each(false, true) {
+    desk = sample_desk()
+    expect desk.press("/E4\rt/F4\r\r").contains("Added stairs")
+  }
+
+  plain.press("f/E4\r++")
+  expect desk.press("f/E4\r++").contains("Proposal 1:20 Mercado") and desk.map() == plain.map()
+  plain.press("/E5\r")
+  desk.press("/E5\r")
+  expect desk.map() == plain.map()
+  expect desk.press("f").count("≡") > plain.press("f").count("≡") + 10
+}
+
+test "stairs that are still being drawn are crossed out, even over the walk" {
+  var desk = sample_desk()
+  crossed_out = desk.press("f/E4\r++").count("×")
+  expect desk.press("/F4\rt/E4\r").count("×") > crossed_out + 10
+}
