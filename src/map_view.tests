@@ -1,5 +1,6 @@
 import unicode
 import ./camera { Zoom }
+import ./plan { Plan }
 import ./town { Town }
 import ./towns { SmallCorner, SmallTown, small_size, stops_at }
 
@@ -63,5 +64,67 @@ test "however close the stops are, the cursor's brackets hold just its own stop'
     own = town.stops.find_where(stop => stop.corner == corner)
     expect closed is not none
     expect inside == (own.map(at => "{at + 1}") else " ")
+  }
+}
+
+data Drawn { from: SmallCorner, to: SmallCorner, kind: Kind, is_proposed: Bool }
+
+fn Drawn.has_ends(self, one: Size, other: Size) -> Bool {
+  (@from == one and @to == other) or (@from == other and @to == one)
+}
+
+// The step-free view of a small town with one stop, at corner 0.
+data StepFree { cursor: SmallCorner, zoom: u8, is_both_ways: Bool }
+
+fn StepFree.app(self, drawn: [Drawn]) -> App {
+  var town = SmallTown { ways: [], homes: [], stops: [0] }.build(), plan = Plan.today(town)
+  for each in drawn {
+    way = Way.straight(town.corners, each.from, each.to, each.kind)
+    if each.is_proposed { plan.crossings.push(way) } else { town.ways.push(way) }
+  }
+
+  var app = App.new(town)
+  app.open("drawn", plan)
+  app.toggle_step_free()
+  if @is_both_ways { app.toggle_counting() }
+  app.change_zoom(@zoom % 4)
+  app.go_to(@cursor)
+  app
+}
+
+// Each cell's symbol and style.
+fn cells(app: App) -> List<(Char, Style)> {
+  picture(app).runs().flat_map(runs => {
+    var row = runs.flat_map(run => run.text.char_list().map(symbol => (symbol, run.style)))
+    row.grow_to(52, (' ', Style {}))
+    row
+  })
+}
+
+test "in the step-free view, × marks the stairs, but never the walk or what's beside them" (
+  generated: [Drawn; 10],
+  view: StepFree,
+) {
+  drawn = generated.filter(each => each.from != each.to)
+  usable = drawn.filter(each => each.kind is not :stairs)
+  lone_stairs = drawn.filter(each => not usable.any(other => other.has_ends(each.from, each.to)))
+  app = view.app(drawn)
+  shown = cells(app)
+  expect shown == cells(view.app(drawn.filter(each => usable.has(each) or lone_stairs.has(each))))
+
+  trips = app.survey.trips
+  steps = trips.to_bus.path(view.cursor) + trips.path_home(view.cursor)
+
+  // These are put on today's map, since a proposal's crossing is amber even where it's walked.
+  walked = usable
+    .filter(each => steps.any(step => step.kind == each.kind and each.has_ends(step.from, step.to)))
+    .map(each => Drawn { ..each, is_proposed: false })
+  (walk_alone, stairs_alone) = (cells(view.app(walked)), cells(view.app(lone_stairs)))
+  for at, without_stairs in cells(view.app(usable)) {
+    if [palette.pink, palette.teal].has(walk_alone[at].1.color) {
+      expect shown[at] == without_stairs
+    }
+
+    if without_stairs.0 == ' ' { expect shown[at] == stairs_alone[at] }
   }
 }
