@@ -24,7 +24,7 @@
     today's numbers.
 12. `q` never drops an unsaved proposal without asking, whether it's on the map or was put aside.
 13. Changing the kind of space around a cell never changes what's loaded or refused.
-14. The stop's number that the map shows at the cursor is the one that the program uses.
+14. The stop's number and the walk that the map shows at the cursor are the ones that the program uses.
 
 ## Other rules
 - The limit starts at five minutes, and the counting starts as "to the bus".
@@ -38,6 +38,9 @@
 - `w` works wherever `f` does. It isn't an edit, so undoing, going back to today and opening a proposal
   leave it alone. The comparison, shown or saved, has both countings, whichever is on.
 - A street is step-free however steep it is, so that view isn't a wheelchair standard.
+- In the step-free view, `×` never covers the cursor's walk. Stairs aren't drawn at all if a street or a
+  footbridge joins the same corners, whether each is the map's or the proposal's. Stairs that are still
+  being drawn cover either.
 - A block's residents are shared evenly among the corners that are listed for it.
 - A walk of exactly the limit is within it. Times are shown rounded up, and percentages rounded down.
 - Of two stops that are equally quick, the one that's listed first gets the residents, each way.

@@ -8,6 +8,8 @@ import ./sketch { Dot, Pen, Sketch }
 import ./ways { Kind, Way }
 import ./wording
 
+const left_out_symbol: Char = '×'
+
 type Scene { app: read App, camera: Camera }
 
 pub fn draw(edit frame: Frame, app: App) {
@@ -15,7 +17,11 @@ pub fn draw(edit frame: Frame, app: App) {
   rows_above_scale = max(frame.rows - 1, 0)
   camera = Camera.new(app.bounds, frame.columns, rows_above_scale, app.zoom, focus)
   scene = Scene { app, camera }
-  var sketch = Sketch.new(frame.columns, frame.rows)
+  var sketch = Sketch.new(frame.columns, frame.rows), walk = Sketch.new(frame.columns, frame.rows)
+
+  // The walk's cells are reserved first, since a × would hide its dots in either order.
+  scene.draw_walk(edit walk)
+  sketch.reserve(walk)
   scene.draw_route(edit sketch)
   scene.draw_ravines(edit sketch)
   for way in app.town.ways { scene.draw_way(edit sketch, way) }
@@ -57,15 +63,26 @@ fn Scene.pen(self, kind: Kind, color: Color) -> Pen {
   match kind {
     :street => :dots(color)
     :footbridge => :symbol('#', color)
-    :stairs if @app.survey.mode is :step_free => :symbol('×', palette.gray)
+    :stairs if @app.survey.mode is :step_free => :symbol(left_out_symbol, palette.gray)
     :stairs => :symbol('≡', color)
+  }
+}
+
+// Stairs that can't be used mustn't hide the walk, or a usable way between the same corners.
+fn Scene.draw_stretch(self, edit sketch: Sketch, way: Way, from: Dot, to: Dot, color: Color) {
+  if way.kind is not :stairs or @app.survey.mode is not :step_free {
+    sketch.line(from, to, @pen(way.kind, color))
+  } else if not @app.survey.trips.to_bus.network.has_link(way.from, way.to) {
+    sketch.line(from, to, :yielding(left_out_symbol, palette.gray))
   }
 }
 
 // Each half takes the color of its own end.
 fn Scene.draw_way(self, edit sketch: Sketch, way: Way) {
   middle = @dot(way.from).halfway_to(@dot(way.to))
-  for end in [way.from, way.to] { sketch.line(@dot(end), middle, @pen(way.kind, @color(end))) }
+  for end in [way.from, way.to] {
+    @draw_stretch(edit sketch, way, @dot(end), middle, @color(end))
+  }
 }
 
 // The walk from the cursor to its stop.
@@ -77,7 +94,7 @@ fn Scene.draw_walk(self, edit sketch: Sketch) {
 
 fn Scene.draw_crossings(self, edit sketch: Sketch) {
   for way in @app.survey.plan.crossings {
-    sketch.line(@dot(way.from), @dot(way.to), @pen(way.kind, palette.amber))
+    @draw_stretch(edit sketch, way, @dot(way.from), @dot(way.to), palette.amber)
   }
 }
 

@@ -15,14 +15,34 @@ pub fn Dot.halfway_to(self, other: Dot) -> Dot {
 }
 
 // A symbol hides its cell's dots, and dots hide a backdrop. A shade lies behind them all.
-pub type Pen = dots(Color) | symbol(Char, Color) | backdrop(Char, Color) | shade(Color)
+pub type Pen =
+  | dots(Color)
+  | symbol(Char, Color)
+  | yielding(Char, Color)  // a symbol that's left out of reserved cells
+  | backdrop(Char, Color)
+  | shade(Color)
 
-data Cell { dots: u8 = 0, symbol: Char? = none, backdrop: Char = ' ', style: Style = Style {} }
+data Cell {
+  dots: u8 = 0,
+  symbol: Char? = none,
+  backdrop: Char = ' ',
+  style: Style = Style {},
+  is_reserved: Bool = false,
+}
 
 pub type Sketch { columns: Size, rows: Size, cells: List<Cell> }
 
 pub fn Sketch.new(columns: Size, rows: Size) -> Sketch {
   Sketch { columns, rows, cells: List.filled(columns * rows, Cell {}) }
+}
+
+// Reserves the cells that the other sketch has drawn on.
+pub fn Sketch.reserve(edit self, other: Sketch) {
+  require other.columns == @columns, other.rows == @rows
+
+  for at, cell in other.cells {
+    if cell != Cell {} { @cells[at].is_reserved = true }
+  }
 }
 
 pub fn Sketch.plot(edit self, dot: Dot, pen: Pen) {
@@ -34,7 +54,9 @@ pub fn Sketch.plot(edit self, dot: Dot, pen: Pen) {
       cell.dots |= dot_bits[dot.y % 4][dot.x % 2]
       if cell.symbol is none { cell.style.color = color }
     }
-    :symbol(symbol, color) => (cell.symbol, cell.style.color) = (symbol, color)
+    :yielding(_, _) if cell.is_reserved => {}
+    :symbol(symbol, color) | :yielding(symbol, color) =>
+      (cell.symbol, cell.style.color) = (symbol, color)
     :backdrop(symbol, color) => (cell.backdrop, cell.style.color) = (symbol, color)
     :shade(color) => cell.style.background = color
   }

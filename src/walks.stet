@@ -24,6 +24,12 @@ fn Network.new(corner_count: Size, take links: List<Link>) -> Network {
   Network { links, arriving }
 }
 
+pub fn Network.has_link(self, from: Size, to: Size) -> Bool {
+  claim result == any link in @links { link.from == from and link.to == to }
+
+  @arriving[to].any(number => @links[number].from == from)
+}
+
 // `stop` is a position in the list of stops. `first_link` is none at the stop itself.
 pub data Walk { ms: Int, stop: Size, first_link: Size? }
 
