@@ -1,10 +1,10 @@
 # Notes
 
 ## Open questions
-- Should stairs replace a footbridge even if that lengthens a walk? The ticket "Redraw a crossing in
-  place" has any new crossing take the old one's place. But stairs are slower and aren't step-free,
-  so that can break rule 5, which is SPEC.md's and which the ticket doesn't name. For now the rule
-  wins: just those stairs are refused, and the planner can erase the footbridge and then draw them.
+- In the view with stairs, should `≡` give way to the cursor's walk too? Where stairs and a street join
+  the same corners, it covers most of a walk that takes the street, which sits badly with rule 14. The
+  ticket "Five faults" only changes the step-free view, and has those stairs show as `≡` in the other.
+  So for now they do.
 
 ## Rules that must always hold
 1. Each resident is counted once.
@@ -81,7 +81,11 @@
 - An opened proposal is measured against the map as it is now. That includes its crossings, whose
   lengths in crossings.csv are only a record, and are ignored if they're edited by hand. Its saved
   comparison isn't rewritten.
-- Ids are written in comparison.csv as they are. Import them as text, or a spreadsheet may round them.
+- comparison.csv puts a `'` before an id or a stop's name that a spreadsheet could run as a formula: one
+  that starts with `=` or `@`, or with `+` or `-` unless it's written like a number, even after a `'` of
+  its own. So `-3_4` and `@26` get the mark, and `-101` and `+52 55 1234 5678` don't. Such a sign also
+  gets it after a comma, a semicolon, a tab or a line break inside the cell. Other ids are written as they
+  are, as are all those in a proposal's other sheets. Import them as text, or a spreadsheet may round them.
 - A proposal isn't opened if it no longer fits the map: if a corner is gone, a candidate is off the
   route, or a stop is neither on the route nor where one of today's is. Correct its sheets first.
 - Where corners share an x and a y, Up and Down go through them by height before moving on.

@@ -97,3 +97,25 @@ test "a home that only stairs lead to has no way home in the step-free view" {
     "step_free,b,B,10,,,,,stays_out,,,,,,,stays_out",
   ]
 }
+
+test "the sheet puts a ' before just the ids that a spreadsheet could run as a formula" {
+  (id, written) = each(
+    ("-3_4", "'-3_4"),
+    ("-3-4", "'-3-4"),
+    ("+A", "'+A"),
+    ("+52-55", "'+52-55"),
+    ("'=1", "''=1"),
+    ("=1", "'=1"),
+    ("@26", "'@26"),
+    ("a;=1", "a;'=1"),
+    ("-101", "-101"),
+    ("+52 55 1234 5678", "+52 55 1234 5678"),
+    ("3-4", "3-4"),
+    ("007", "007"),
+  )
+  var town = ravine_town()
+  (town.corners[west_rim].id, town.homes[0].block, town.stops[0].name) = (id, id, id)
+  plan = Plan.today(town)
+  row = csv.rows(Report.new(town, plan, 5).homes_sheet(), ',')[1]
+  expect [1, 2, 4, 9].all(column => row[column] == written)
+}
