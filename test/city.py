@@ -126,6 +126,8 @@ play([
     ("g", "Best next stop"),
     ("\r", f"Added {RIM}-"),
     ("fvv+++", "Height"),
+    ("rq", "Earlier work isn't saved"),
+    ("\x1b[27uu", "Undone"),
     ("splan\r", "Saved in"),
     ("ro\r", "Opened plan"),
 ])
