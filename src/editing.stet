@@ -191,10 +191,6 @@ pub fn App.finish_crossing(edit self) {
     }
   }
 
-  prove plan.includes(@survey.plan)
-    or not (survey.lengthens_a_walk(@town.value, @survey.plan, plan, :with_stairs)
-      or survey.lengthens_a_walk(@town.value, @survey.plan, plan, :step_free))
-
   verb = if replaced.is_empty() { "Added" } else { "Replaced {old_kinds} with" }
   @adopt(plan, "{verb} {wording.crossing(@town.corners, draft)}.")
 }
