@@ -1,11 +1,5 @@
 # Notes
 
-## Open questions
-- In the view with stairs, should `≡` give way to the cursor's walk too? Where stairs and a street join
-  the same corners, it covers most of a walk that takes the street, which sits badly with rule 14. The
-  ticket "Five faults" only changes the step-free view, and has those stairs show as `≡` in the other.
-  So for now they do.
-
 ## Rules that must always hold
 1. Each resident is counted once.
 2. A resident is counted at the stop that's quickest to walk to, whichever counting is on.
@@ -25,6 +19,7 @@
 12. `q` never drops an unsaved proposal without asking, whether it's on the map or was put aside.
 13. Changing the kind of space around a cell never changes what's loaded or refused.
 14. The stop's number and the walk that the map shows at the cursor are the ones that the program uses.
+    In the view with stairs, `≡` may cover part of that walk, where it takes the street beside them.
 
 ## Other rules
 - The limit starts at five minutes, and the counting starts as "to the bus".
