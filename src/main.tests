@@ -1,15 +1,8 @@
 // These tests run the real main on a fake terminal. Time is simulated, so waiting takes no time.
 import sockets { FakeSignals }
-import system { FakeDisk, FakeEnv, FakeLog, FakeStdin, FakeStdout }
+import system { FakeEnv, FakeLog, FakeStdin, FakeStdout }
 import unix { FakeTerminal }
-
-const sample = embed "../sample/"
-
-fn disk_with_sample() -> FakeDisk {
-  var disk = FakeDisk.new()
-  for (name, bytes) in sample { disk.files["map/{name}"] = copy bytes }
-  disk
-}
+import ./desks { add_row, disk_with_sample, rewrite }
 
 with Env = FakeEnv { vars: Map(), arguments: ["map"] },
   Fs, Disk, FileInfo, FileControl = disk_with_sample(),
@@ -62,8 +55,7 @@ test "a missing sheet is reported" {
 test "an elevation that stands for no data stops the load" {
   run_as_written()
   (cell, shown) = each(("-9999", "-9,999"), ("0", "0"))
-  corners = Fs.files["map/corners.csv"].replace("2139299,2340.2", "2139299,{cell}")
-  Fs.files["map/corners.csv"] = corners
+  rewrite("corners", "2139299,2340.2", "2139299,{cell}")
   Stdin.after(1s, "q")
   expect main() == 1
   expect Log.lines == [
@@ -75,7 +67,7 @@ test "an elevation that stands for no data stops the load" {
 test "a block that's repeated with a no-break space stops the load" {
   run_as_written()
   id = each("M05\u{a0}", "\u{202f}M05")
-  Fs.files["map/blocks.csv"].extend("{id},68,E1 F1 F2 E2\n")
+  add_row("blocks", "{id},68,E1 F1 F2 E2")
   Stdin.after(1s, "q")
   expect main() == 1
   expect Log.lines == ["reach: blocks.csv: line 72: block M05 is listed twice"]

@@ -1,8 +1,10 @@
-// A Session runs the view with no terminal.
 import csv
-import system { FakeDisk }
 import unix { FakeProcess }
 import ./camera { Zoom }
+import ./desks {
+  Desk, add_row, disk_with_sample, down, escape, left, quits, rewrite, right, sample_after,
+  sample_bridge, sample_desk, saved, saved_part, screen_after, side_panel, stops_after,
+}
 import ./model { Model }
 import ./plan { Plan }
 import ./reach { Tally }
@@ -16,31 +18,7 @@ import ./towns {
 import ./trips { Counting }
 import ./ways { Kind, Mode, Way }
 
-with Fs, Disk, FileInfo, FileControl = FakeDisk.new(), Process = FakeProcess.new()
-
-const down = "\x1b[B"
-const right = "\x1b[C"
-const left = "\x1b[D"
-const escape = "\x1b"
-
-type Desk { app: App, session: ui.Session }
-
-fn Desk.new(take town: Town = ravine_town()) -> Desk {
-  Desk { app: App.new(town), session: ui.Session.new((80, 24)) }
-}
-
-// Types the keys, and returns the screen's words with one space between them.
-fn Desk.press(edit self, keys: Str) -> ignorable Text {
-  @session.send_keys(keys, uses_alt: false)
-  frame =
-    @session.render((edit provider) => with ui.View = edit provider { show(edit @app, "map") })
-  frame.text().words().list().join(" ")
-}
-
-fn screen_after(keys: Str) -> Text {
-  var desk = Desk.new()
-  desk.press(keys)
-}
+with Fs, Disk, FileInfo, FileControl = disk_with_sample(), Process = FakeProcess.new()
 
 test "the screen starts with today's reach" {
   screen = screen_after("")
@@ -118,12 +96,6 @@ test "the cursor's home can be seen, wherever it is and at any zoom" (
   desk.session.resize((80 + Int(extra_columns), 24))
   desk.app.change_zoom(zoom)
   expect desk.press("x").contains("[▼]")
-}
-
-fn stops_after(keys: Str, take town: Town = ravine_town()) -> List<Size> {
-  var desk = Desk.new(town)
-  desk.press(keys)
-  desk.app.survey.plan.stops.map(stop => stop.corner)
 }
 
 test "sliding a stop across the ravine shows who gains and who loses" {
@@ -253,12 +225,6 @@ test "a name that's taken can be corrected" {
   expect desk.press("2\r").contains("Saved in proposals/a2")
 }
 
-fn quits(keys: Str) -> Bool {
-  var desk = Desk.new()
-  desk.press(keys)
-  desk.session.has_quit()
-}
-
 test "q asks first if work would be lost" {
   expect quits("q") and quits(".uq") and quits(".qy") and quits(".qsa\rq")
   expect not quits(".qq") and not quits(".sb\r.q")
@@ -344,25 +310,6 @@ test "a home that loses the bus is marked so, and still counts as too far home" 
   expect screen_after("w]]]]]./hilltop\r").contains(each("[▼]", "Too far home 7", "loses the bus"))
 }
 
-const sample = embed "../sample/"
-
-// Puts the sample on the disk, with each of these rows at the end of its sheet.
-fn write_sample(added: [(Str, Str)] = []) {
-  run_as_written()  // Failed reads and saves have their own tests.
-  for (name, bytes) in sample { Fs.files["sample/{name}"] = copy bytes }
-  for (sheet, row) in added { Fs.files["sample/{sheet}.csv"].extend("{row}\n") }
-}
-
-fn sample_desk(added: [(Str, Str)] = []) -> Desk {
-  write_sample(added)
-  Desk.new(storage.load_town("sample"))
-}
-
-fn sample_after(keys: Str) -> Text {
-  var desk = sample_desk()
-  desk.press(keys)
-}
-
 test "w switches between counting to the bus and both ways, in either view" {
   expect sample_after("")
     .contains(each("Counting to the bus", "Today 4,178", "w ways ? help q quit"))
@@ -375,11 +322,6 @@ test "counting both ways leaves out those who are too far home" {
     text => screen.contains(text)
   )
   expect sample_after("wf").contains(each("Today 3,193", "Proposal 3,193", "Too far home 789"))
-}
-
-// The side panel's rows, with just a bar between them.
-fn side_panel(screen: Str) -> Text {
-  screen.split_text("│").list().chunks(2).filter_map(row => row.get(1)?.trim()).join("│")
 }
 
 test "counting both ways, the sample's stops fit on the screen, with room for another" {
@@ -432,8 +374,6 @@ test "the way home is drawn apart from the walk to the bus, only where they diff
   expect desk.drawn_in(palette.pink) == to_bus and desk.drawn_in(palette.teal) == ""
 }
 
-const sample_bridge = "/F4\rb/G4\r\r"
-
 test "a footbridge gains fewer residents both ways" {
   expect sample_after(sample_bridge).contains("Gain +665")
   expect sample_after("{sample_bridge}w")
@@ -468,16 +408,6 @@ test "counting both ways favors the uphill candidate" {
   expect places.size == 4 and places.is_sorted() and screen.contains("5 min, both ways")
   expect sample_after("wg\r").contains("Proposal 4,020")
   expect sample_after("g\r").contains(each("Added Las Canchas.", "Gain +425"))
-}
-
-fn saved(name: Str, file: Str) -> Text { Fs.files["map/proposals/{name}/{file}"].utf8_lossy() }
-
-// The words of one part of proposal a's comparison.
-fn saved_part(heading: Str) -> Text {
-  summary = saved("a", "comparison.txt")
-  part = summary.split_text("\n\n").first_where(each => each.starts_with(heading))
-    else panic("the comparison has each part")
-  part.words().list().join(" ")
 }
 
 test "the comparison says who walks less and more by each counting" {
@@ -1127,11 +1057,12 @@ test "whatever was done, q asks exactly when it would drop an unsaved proposal" 
 
 // Z1 is 40 metres from F4, which is at 2,340.2.
 test "the map's stairs may climb by their length plus 30 metres, and no more" {
-  stairs = ("streets", each("F4,Z1,stairs,", "Z1,F4,stairs,"))
-  var desk = sample_desk([("corners", "Z1,474610,2139299,2410.2"), stairs])
-  expect desk.press("").contains("Today 4,178")
+  add_row("corners", "Z1,474610,2139299,2410.2")
+  add_row("streets", each("F4,Z1,stairs,", "Z1,F4,stairs,"))
+  expect sample_after("").contains("Today 4,178")
 
-  _ = sample_desk([("corners", "Z1,474610,2139299,2410.3"), stairs]) catch e {
+  rewrite("corners", "Z1,474610,2139299,2410.2", "Z1,474610,2139299,2410.3")
+  _ = sample_desk() catch e {
     expect e.message.starts_with("streets.csv: line 159: ")
     expect e.message.contains("Z1 at 2,410.3 metres") and e.message.contains("F4 at 2,340.2 metres")
     return
@@ -1141,33 +1072,24 @@ test "the map's stairs may climb by their length plus 30 metres, and no more" {
 }
 
 test "a proposal's crossing may be as steep as the planner likes" {
-  var desk = sample_desk([("corners", "Z1,474610,2139299,2500")])
+  add_row("corners", "Z1,474610,2139299,2500")
+  var desk = sample_desk()
   expect desk.press("/F4\rt/Z1\r\r").contains("Added stairs from F4 to Z1")
   drawn = desk.app.survey.plan
   expect desk.press("sa\rro\r").contains("Opened a.") and desk.app.survey.plan == drawn
 }
 
-fn rewrite_sample(sheet: Str, text: Str, replacement: Str) {
-  edit bytes = Fs.files["sample/{sheet}.csv"]
-  expect bytes.contains(text)
-  bytes = bytes.replace(text, replacement)
-}
-
 test "a no-break space is dropped from a cell, and separates a block's corners" {
-  write_sample()
-  rewrite_sample("stops", "Mercado,F4", "Mercado,F4\u{a0}")
-  rewrite_sample("blocks", "M05,68,E1 F1", "M05,68,E1\u{a0}F1")
-  var desk = Desk.new(storage.load_town("sample"))
-  expect desk.press("").contains("Today 4,178")
+  rewrite("stops", "Mercado,F4", "Mercado,F4\u{a0}")
+  rewrite("blocks", "M05,68,E1 F1", "M05,68,E1\u{a0}F1")
+  expect sample_after("").contains("Today 4,178")
 }
 
 test "a no-break space is dropped from a heading" {
-  write_sample()
-  rewrite_sample("streets", "\n", ",\n")
-  rewrite_sample("streets", "name,\n", "name,length\u{a0}\n")
-  rewrite_sample("streets", "E4,F4,street,Pirul,", "E4,F4,street,Pirul,400")
-  var desk = Desk.new(storage.load_town("sample"))
-  expect desk.press("").contains("Today 3,974")
+  rewrite("streets", "\n", ",\n")
+  rewrite("streets", "name,\n", "name,length\u{a0}\n")
+  rewrite("streets", "E4,F4,street,Pirul,", "E4,F4,street,Pirul,400")
+  expect sample_after("").contains("Today 3,974")
 }
 
 test "a no-break space is dropped from what's typed" {
@@ -1176,7 +1098,8 @@ test "a no-break space is dropped from what's typed" {
 }
 
 test "where stops share a corner, the map shows the number of the one that x removes" {
-  var desk = sample_desk([("stops", "Mercado sur,F4")])
+  add_row("stops", "Mercado sur,F4")
+  var desk = sample_desk()
   expect desk.press("\t").contains("[2]")
   screen = desk.press("x")
   expect screen.contains("Removed Mercado.") and screen.contains("[5]")
@@ -1184,13 +1107,15 @@ test "where stops share a corner, the map shows the number of the one that x rem
 }
 
 test "the cursor's brackets hold its own stop's number, however close another is" {
-  var desk = sample_desk([("corners", "Z1,474571,2139299,2340.2"), ("stops", "Otra,Z1")])
+  add_row("corners", "Z1,474571,2139299,2340.2")
+  add_row("stops", "Otra,Z1")
+  var desk = sample_desk()
   expect desk.press("/F4\r").contains("[2]") and desk.press("/Z1\r").contains("[6]")
 }
 
 test "at a corner with no stop, the cursor's brackets don't hold another corner's number" {
-  var desk = sample_desk([("corners", "Z1,474571,2139299,2340.2")])
-  screen = desk.press("/Z1\rx")
+  add_row("corners", "Z1,474571,2139299,2340.2")
+  screen = sample_after("/Z1\rx")
   expect screen.contains("There's no stop here.") and not screen.contains("[2]")
 }
 
@@ -1202,11 +1127,11 @@ fn Desk.map(self) -> List<List<tui.Run>> {
 }
 
 test "stairs beside a street don't make a step-free walk look blocked" {
-  var plain = sample_desk(), desk = sample_desk([("streets", "E4,F4,stairs,")])
-  if each(false, true) {
-    desk = sample_desk()
-    expect desk.press("/E4\rt/F4\r\r").contains("Added stairs")
-  }
+  var plain = sample_desk()
+  is_proposed = each(false, true)
+  if not is_proposed { add_row("streets", "E4,F4,stairs,") }
+  var desk = sample_desk()
+  if is_proposed { expect desk.press("/E4\rt/F4\r\r").contains("Added stairs") }
 
   plain.press("f/E4\r++")
   expect desk.press("f/E4\r++").contains("Proposal 1:20 Mercado") and desk.map() == plain.map()
