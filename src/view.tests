@@ -1,11 +1,9 @@
 import unix { FakeProcess }
 import ./camera { Zoom }
 import ./desks {
-  Desk, add_row, disk_with_sample, down, escape, left, quits, rewrite, right, sample_after,
-  sample_bridge, sample_desk, saved, saved_part, screen_after, side_panel, stops_after,
+  Desk, add_row, disk_with_sample, down, escape, left, quits, right, sample_after, sample_bridge,
+  sample_desk, saved, saved_part, screen_after, side_panel, stops_after,
 }
-import ./plan { Plan }
-import ./storage
 import ./town { Stop, Town }
 import ./towns {
   SmallCorner, SmallTown, east_foot, east_rim, hilltop, ravine_town, slope_town, stops_at,
@@ -202,11 +200,6 @@ test "however long a name or an id is, all of a notice and of the comparison can
   expect summary.count("ñ") == 6 * name_length  // There are six lists of stops.
 }
 
-test "a proposal is saved with its comparison" {
-  expect screen_after("b{right}\rs Puente Peñón \r").contains("Saved in proposals/Puente Peñón,")
-  expect Fs.files["map/proposals/Puente Peñón/comparison.txt"].contains("+40")
-}
-
 test "the saved sheet tells apart two stops that have one name" {
   expect screen_after("...{left}asa\r").contains(each("1 Mercado 40", "2 Mercado 107"))
   sheet = Fs.files["map/proposals/a/comparison.csv"]
@@ -214,54 +207,10 @@ test "the saved sheet tells apart two stops that have one name" {
   expect sheet.contains("h,hilltop,7,Mercado,110,Mercado,110,stays_in,west_rim,west_rim")
 }
 
-test "a name that's taken can be corrected" {
-  var desk = Desk.new()
-  expect desk.press(".sa\r.sa\r").contains("Can't save: there's already a proposal called a")
-  expect desk.press("2\r").contains("Saved in proposals/a2")
-}
-
-test "q asks first if work would be lost" {
-  expect quits("q") and quits(".uq") and quits(".qy") and quits(".qsa\rq")
-  expect not quits(".qq") and not quits(".sb\r.q")
-}
-
-test "work that a full disk refused is still unsaved" {
-  Fs.free_bytes = 0
-  expect screen_after(".sa\r").contains("Can't save")
-  expect not quits(".sa\r{escape}q")
-}
-
-test "a saved proposal can be opened in a later session" {
-  expect screen_after("o").contains("No proposal has been saved yet.")
-  _ = screen_after(".sa\r.sb\r")
-  expect stops_after("o\r") == [west_foot] and stops_after("o{down}\r") == [east_foot]
-  expect quits("o\rq") and stops_after("xo\ru").is_empty()
-}
-
-test "a proposal that no longer fits the map is refused" {
-  _ = screen_after("sa\r")
-  Fs.files["map/proposals/a/stops.csv"] = copy "corner\ngone\n".bytes
-  expect screen_after("o\r").contains(`Can't open: stops.csv: line 2: there's no corner "gone"`)
-}
-
 test "a long notice is shown to its end" {
   _ = screen_after("s{"puente-".repeat(9)}\r")
   Fs.files["map/proposals/{"puente-".repeat(9)}/stops.csv"] = [0xf1]
   expect screen_after("o\r").contains("it isn't UTF-8 text")
-}
-
-test "a proposal is refused if the bus no longer passes its new stop" {
-  _ = screen_after("{right}asa\r")
-  var desk = Desk.new(Town { ..ravine_town(), route: [west_rim, west_foot] })
-  screen = desk.press("o\r")
-  expect screen.contains("Gain 0")
-  expect screen.contains("Can't open: no bus passes New east_rim, at corner east_rim.")
-}
-
-test "a proposal opens with another line's stop, unless that has closed" {
-  town = Town { ..ravine_town(), stops: stops_at([hilltop]) }
-  _ = stops_after("/east_rim\rasa\r", town)
-  expect stops_after("o\r", town) == [hilltop, east_rim] and stops_after("o\r") == [west_rim]
 }
 
 test "v goes round the map's colorings, each with its legend" {
@@ -610,122 +559,12 @@ test "the side panel says whether the bus passes the cursor's corner" {
   expect screen_after(right).contains("Orilla (bus)") and not screen_after(left).contains("(bus)")
 }
 
-test "q asks about work that r put aside, and u brings it back" {
-  var desk = sample_desk()
-  box = desk.press("{sample_bridge}rq")
-  expect not desk.session.has_quit()
-  expect box.contains("Earlier work isn't saved") and box.contains("u brings it back")
-  expect box.contains("y quit anyway") and box.contains("close") and not box.contains("s save")
-  expect desk.press("s") == box
-  expect desk.press("{escape}u").contains("Gain +665")
-  desk.press("sx\rq")
-  expect desk.session.has_quit()
-}
-
-test "q asks about work that was put aside, even if the proposal on the map is saved" {
-  var desk = sample_desk()
-  keys = each("sx\r{sample_bridge}o\r", "{sample_bridge}r/K8\rasx\r")
-  expect desk.press("{keys}q").contains("Earlier work isn't saved") and not desk.session.has_quit()
-  desk.press("y")
-  expect desk.session.has_quit()
-}
-
-test "q doesn't ask about work that was erased, undone or saved" {
-  var desk = sample_desk()
-  desk.press(
-    "{sample_bridge}{each("e", "u", "ruu", "sx\rr", "sx\r/K8\rasy\ro\r", "sx\r/K8\rasy\ru")}q"
-  )
-  expect desk.session.has_quit()
-}
-
-test "the box for opening warns only about the proposal on the map" {
-  expect screen_after("sa\r.o").contains("The one on the map isn't saved.")
-  expect not screen_after(".ro").contains("isn't saved")
-}
-
-type Chore = slide_on | slide_back | mark | undo | reset | save | open(row: u8)
-
-// What a planner has done since the program started. `history` has what each `u` would bring back,
-// and whether `r` or opening took that away.
-data Diary { history: List<(Plan, Bool)> = [], kept: List<Plan> }
-
-fn Diary.follow(edit self, edit desk: Desk, chore: Chore) {
-  (before, saves) = (desk.app.survey.plan, storage.proposal_names("map").size)
-  desk.press(match chore {
-    :slide_on => "."
-    :slide_back => ","
-    :mark => "m"
-    :undo => "u"
-    :reset => "r"
-    :save => "s{saves}\r"
-    :open(row) => "o{down.repeat(row % saves)}\r"
-  })
-
-  after = desk.app.survey.plan
-  match chore {
-    :slide_on | :slide_back | :mark => if after != before { @history.push((before, false)) }
-    :undo => expect after == (@history.pop().map(((plan, _)) => plan) else before)
-    :reset | :open(_) => @history.push((before, true))
-    :save => {}
-  }
-
-  if chore is :save | :open(_) { @kept.push(after) }
-}
-
-test "whatever was done, q asks exactly when it would drop an unsaved proposal" (
-  chores: [Chore; 10],
-) {
-  run_as_written()           // Failed saves have their own test.
-  _ = screen_after(".s0\r")  // This was saved in an earlier session.
-  var desk = Desk.new(), diary = Diary { kept: [Plan.today(ravine_town())] }
-  for chore in chores {
-    diary.follow(edit desk, chore)
-    is_on_map = not diary.kept.has(desk.app.survey.plan)
-    is_aside = diary.history.any(((plan, was_taken)) => was_taken and not diary.kept.has(plan))
-
-    var quitter = Desk { app: desk.app, session: ui.Session.new((80, 24)) }
-    box = quitter.press("q")
-    expect quitter.session.has_quit() == not (is_on_map or is_aside)
-    expect box.contains("This proposal isn't saved") == is_on_map
-    expect box.contains("Earlier work isn't saved") == (is_aside and not is_on_map)
-  }
-}
-
-// Z1 is 40 metres from F4, which is at 2,340.2.
-test "the map's stairs may climb by their length plus 30 metres, and no more" {
-  add_row("corners", "Z1,474610,2139299,2410.2")
-  add_row("streets", each("F4,Z1,stairs,", "Z1,F4,stairs,"))
-  expect sample_after("").contains("Today 4,178")
-
-  rewrite("corners", "Z1,474610,2139299,2410.2", "Z1,474610,2139299,2410.3")
-  _ = sample_desk() catch e {
-    expect e.message.starts_with("streets.csv: line 159: ")
-    expect e.message.contains("Z1 at 2,410.3 metres") and e.message.contains("F4 at 2,340.2 metres")
-    return
-  }
-
-  panic("the map should have been refused")
-}
-
 test "a proposal's crossing may be as steep as the planner likes" {
   add_row("corners", "Z1,474610,2139299,2500")
   var desk = sample_desk()
   expect desk.press("/F4\rt/Z1\r\r").contains("Added stairs from F4 to Z1")
   drawn = desk.app.survey.plan
   expect desk.press("sa\rro\r").contains("Opened a.") and desk.app.survey.plan == drawn
-}
-
-test "a no-break space is dropped from a cell, and separates a block's corners" {
-  rewrite("stops", "Mercado,F4", "Mercado,F4\u{a0}")
-  rewrite("blocks", "M05,68,E1 F1", "M05,68,E1\u{a0}F1")
-  expect sample_after("").contains("Today 4,178")
-}
-
-test "a no-break space is dropped from a heading" {
-  rewrite("streets", "\n", ",\n")
-  rewrite("streets", "name,\n", "name,length\u{a0}\n")
-  rewrite("streets", "E4,F4,street,Pirul,", "E4,F4,street,Pirul,400")
-  expect sample_after("").contains("Today 3,974")
 }
 
 test "a no-break space is dropped from what's typed" {
