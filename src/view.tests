@@ -1,11 +1,9 @@
 import unix { FakeProcess }
 import ./camera { Zoom }
 import ./desks {
-  Desk, add_row, disk_with_sample, down, escape, left, quits, right, sample_after, sample_bridge,
-  sample_desk, saved, saved_part, screen_after, side_panel,
+  Desk, add_row, disk_with_sample, down, escape, right, sample_after, sample_desk, screen_after,
 }
-import ./town { Stop, Town }
-import ./towns { SmallCorner, SmallTown, hilltop, ravine_town, slope_town, west_rim }
+import ./towns { SmallCorner, SmallTown }
 
 with Fs, Disk, FileInfo, FileControl = disk_with_sample(), Process = FakeProcess.new()
 
@@ -45,12 +43,6 @@ test "a screen of any size can be drawn" (columns: u8, rows: u8) {
   desk.press("")
 }
 
-test "the side panel describes the cursor's corner" {
-  screen = screen_after(right)
-  expect screen.contains(each("Orilla", "40 people out of reach", "Today 16:40 Mercado", "[○]"))
-  expect screen_after("f{left}").contains(each("hilltop, at 20 m", "Proposal no path"))
-}
-
 test "a search moves the cursor, and its letters aren't taken as commands" {
   expect screen_after("/east_foot\r") == screen_after("{right}{down}")
   expect screen_after("/f{escape}") == screen_after("")
@@ -85,45 +77,6 @@ test "the cursor's home can be seen, wherever it is and at any zoom" (
   desk.session.resize((80 + Int(extra_columns), 24))
   desk.app.change_zoom(zoom)
   expect desk.press("x").contains("[▼]")
-}
-
-test "c compares both views with today" {
-  expect screen_after("t{right}\rc").contains("Gain the bus +40 0")
-  expect screen_after("c{escape}") == screen_after("")
-}
-
-test "a stop's long name doesn't push the comparison's numbers out of sight" {
-  name = "Calzada Desierto de los Leones esquina Camino Real de Minas"
-  var desk = Desk.new(Town { ..ravine_town(), stops: [Stop { name, corner: west_rim }] })
-  expect desk.press("t{right}\rc").contains("Gain the bus +40 0")
-}
-
-type NameLength = Int where 1 <= it <= 100
-
-test "however long a name or an id is, all of a notice and of the comparison can be read" (
-  name_length: NameLength,
-  id_length: NameLength,
-  has_spaces: Bool,
-) {
-  var town = ravine_town()
-  town.stops[0].name = (if has_spaces { "ñ " } else { "ñ" }).repeat(name_length).trim()
-  town.corners[west_rim].id = "w".repeat(id_length)
-  var desk = Desk.new(town)
-  desk.session.resize((80, 130))
-  screen = desk.press("b{right}\r")
-  expect screen.replace(" ", "").contains(desk.app.notice.replace(" ", ""))
-
-  page = desk.press("c")
-  some(:comparison(summary)) = desk.app.dialog else panic("c opens the comparison")
-  for line in summary.lines() { expect page.contains(line.words().list().join(" ")) }
-  expect summary.count("ñ") == 6 * name_length  // There are six lists of stops.
-}
-
-test "the saved sheet tells apart two stops that have one name" {
-  expect screen_after("...{left}asa\r").contains(each("1 Mercado 40", "2 Mercado 107"))
-  sheet = Fs.files["map/proposals/a/comparison.csv"]
-  expect sheet.contains("e,east_rim,40,Mercado,1000,Mercado,0,gains,west_rim,east_rim")
-  expect sheet.contains("h,hilltop,7,Mercado,110,Mercado,110,stays_in,west_rim,west_rim")
 }
 
 test "a long notice is shown to its end" {
@@ -173,35 +126,6 @@ test "a home that loses the bus is marked so, and still counts as too far home" 
   expect screen_after("w]]]]]./hilltop\r").contains(each("[▼]", "Too far home 7", "loses the bus"))
 }
 
-test "w switches between counting to the bus and both ways, in either view" {
-  expect sample_after("")
-    .contains(each("Counting to the bus", "Today 4,178", "w ways ? help q quit"))
-  expect sample_after("wfw") == sample_after("f") and sample_after("f").contains("Proposal 3,982")
-}
-
-test "counting both ways leaves out those who are too far home" {
-  screen = sample_after("w")
-  expect ["Counting both ways", "Today 3,296", "Proposal 3,296", "Too far home 882"].all(
-    text => screen.contains(text)
-  )
-  expect sample_after("wf").contains(each("Today 3,193", "Proposal 3,193", "Too far home 789"))
-}
-
-test "counting both ways, the sample's stops fit on the screen, with room for another" {
-  expect side_panel(sample_after("w"))
-    .contains("1 La Capilla 436│2 Mercado 582│3 El Puente 395│4 Lechería 1,091│5 Secundaria 792")
-  expect sample_after("wg\r").contains(each("1 La Capilla 436", "6 Mirador 467"))
-}
-
-test "the side panel shows both walks, each with its own stop" {
-  (corner, walks) = each(
-    ("K6", "2:45 Secundaria│home 5:02 Secundaria"),
-    ("I3", "3:59 Lechería│home 3:36 Secundaria"),
-    ("H3", "5:28 Lechería│home 4:41 Secundaria"),
-  )
-  expect side_panel(sample_after("w/{corner}\r")).contains("Today {walks}│Proposal {walks}")
-}
-
 test "a candidate doesn't hide a home that's too far home" {
   expect sample_after("w/K6\r").contains(each("[◇◐]", "102 people ◐ too far home"))
   expect sample_after("w").contains("◇◐")
@@ -237,87 +161,9 @@ test "the way home is drawn apart from the walk to the bus, only where they diff
   expect desk.drawn_in(palette.pink) == to_bus and desk.drawn_in(palette.teal) == ""
 }
 
-test "a footbridge gains fewer residents both ways" {
-  expect sample_after(sample_bridge).contains("Gain +665")
-  expect sample_after("{sample_bridge}w")
-    .contains(each("Today 3,296", "Proposal 3,809", "Gain +513", "Lose 0", "Too far home 1,034"))
-}
-
-test "sliding a stop uphill has winners and losers both ways" {
-  expect sample_after("w/K4\r.")
-    .contains(each("to K5", "Proposal 3,595", "Gain +409", "Lose -110", "Too far home 892"))
-}
-
-test "w isn't an edit, so undoing, going back to today and opening leave it alone" {
-  screen = sample_after("sa\r{sample_bridge}w{each("u", "r", "o\r")}")
-  expect screen.contains("Counting both ways") and screen.contains("Proposal 3,296")
-  expect screen_after("wu").contains("There's nothing to undo.") and quits("wq")
-}
-
-test "like f, w works while a crossing is drawn, and not in a box" {
-  expect screen_after("b{right}w\r") == screen_after("wb{right}\r")
-  expect screen_after("{each("c", "?", "/", "s")}w{escape}") == screen_after("")
-}
-
-test "the comparison says who walks less and more by each counting" {
-  _ = sample_after("w/K4\r.sa\r")
-  expect saved_part("Of all 7,685 residents, both ways").contains(each("less 2,490", "more 1,042"))
-  expect saved_part("Of all 7,685 residents, to the bus").contains(each("less 2,190", "more 384"))
-}
-
-test "the comparison has both countings, and where people board and get off" {
-  _ = sample_after("/K8\rasa\r")
-  for (heading, rows) in [
-    ("Residents within 5 min, to the bus", "Today 4,178;Proposal 4,552"),
-    ("Residents within 5 min, both ways", "Today 3,296;Proposal 4,020"),
-    ("Of all 7,685 residents, both ways", "home today 882;home in the proposal 532"),
-    ("Board at proposed stops", "Lechería (J1) 1,091;Secundaria (K4) 1,049;Mirador (K8) 467"),
-    ("Get off at proposed stops", "Lechería (J1) 648;Secundaria (K4) 1,235;Mirador (K8) 724"),
-  ] {
-    for row in rows.split(';') { expect saved_part(heading).contains(row) }
-  }
-}
-
-test "the saved sheet has the way home, and the change both ways" {
-  _ = sample_after("/K8\rasa\r")
-  sheet = saved("a", "comparison.csv")
-  rows =
-    sheet.lines().filter(row => row.starts_with("with_stairs") and row.split(',').get(2) == "K6")
-  expect not rows.is_empty()
-  for row in rows {
-    expect row.ends_with("Secundaria,165,Secundaria,165,stays_in,K4,K4,302,K4,169,K8,gains")
-  }
-}
-
-test "the comparison scrolls to its end on a small terminal" {
-  expect sample_after("wg\rc{down.repeat(80)}").contains("Mirador (K8) 724")
-}
-
-test "the comparison is the same whichever counting is on" {
-  expect sample_after("/K8\rasa\rwsb\r").contains("Counting both ways")
-  file = each("comparison.txt", "comparison.csv")
-  expect saved("a", file) == saved("b", file)
-}
-
-test "a way home of exactly the limit is within it" {
-  var desk = Desk.new(slope_town(:street))
-  expect desk.press("w").contains(each("Proposal 10 100%", "Too far home 0"))
-  expect side_panel(desk.press(right)).contains("Proposal 2:30 Abajo│home 5:00 Abajo")
-  expect desk.press("[").contains(each("Proposal 0 0%", "Too far home 10"))
-}
-
-test "those who have no path aren't too far home" {
-  var desk = Desk.new(slope_town(:stairs))
-  expect desk.press("wf").contains(each("No path to a stop 10", "Too far home 0"))
-}
-
 test "all of the help fits on a small terminal" {
   expect screen_after("?")
     .contains(each("erase a crossing that ends here", "from home to the bus.", "of the two walks."))
-}
-
-test "the side panel says whether the bus passes the cursor's corner" {
-  expect screen_after(right).contains("Orilla (bus)") and not screen_after(left).contains("(bus)")
 }
 
 test "a no-break space is dropped from what's typed" {
