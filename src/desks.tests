@@ -22,6 +22,8 @@ with Fs, Disk, FileInfo, FileControl = disk_with_sample(), Process = FakeProcess
 pub const down = "\x1b[B"
 pub const right = "\x1b[C"
 pub const left = "\x1b[D"
+pub const shift_right = "\x1b[1;2C"
+pub const shift_tab = "\x1b[Z"
 pub const escape = "\x1b"
 
 // These keys draw a footbridge across the sample's ravine.
@@ -41,6 +43,9 @@ pub fn Desk.press(edit self, keys: Str) -> ignorable Text {
     @session.render((edit provider) => with ui.View = edit provider { view.show(edit @app, "map") })
   frame.text().words().list().join(" ")
 }
+
+// The id of the cursor's corner.
+pub fn Desk.corner(self) -> Text { @app.town.corners[@app.cursor].id }
 
 // The side panel's rows, with just a bar between them.
 pub fn side_panel(screen: Str) -> Text {

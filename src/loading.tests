@@ -27,9 +27,25 @@ test "a no-break space is dropped from a cell, and separates a block's corners" 
   expect sample_after("").contains("Today 4,178")
 }
 
-test "a no-break space is dropped from a heading" {
+// The column has 400 for E4 to F4, and is otherwise blank.
+fn add_street_column(heading: Str) {
   rewrite("streets", "\n", ",\n")
-  rewrite("streets", "name,\n", "name,length\u{a0}\n")
+  rewrite("streets", "name,\n", "name,{heading}\n")
   rewrite("streets", "E4,F4,street,Pirul,", "E4,F4,street,Pirul,400")
+}
+
+test "a no-break space is dropped from a heading" {
+  add_street_column("length\u{a0}")
   expect sample_after("").contains("Today 3,974")
+}
+
+test "a heading may be in capitals, but a column with another name is ignored" {
+  (heading, today) = each(("length_m", "Today 4,178"), ("LENGTH", "Today 3,974"))
+  add_street_column(heading)
+  expect sample_after("").contains(today)
+}
+
+test "a quoted cell may have a comma, and spaces inside its quotes" {
+  add_row("stops", `" Otra, sur ",K8`)
+  expect sample_after("").contains(each("Today 4,552", "6 Otra, sur 467"))
 }

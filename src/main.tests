@@ -72,3 +72,13 @@ test "a block that's repeated with a no-break space stops the load" {
   expect main() == 1
   expect Log.lines == ["reach: blocks.csv: line 72: block M05 is listed twice"]
 }
+
+test "a space of any kind outside a cell's quotes stops the load" {
+  run_as_written()
+  space = each(" ", "\u{a0}")
+  add_row("stops", each("{space}\" Otra, sur \",K8", "\" Otra, sur \"{space},K8"))
+  Stdin.after(1s, "q")
+  expect main() == 1
+  expect Log.lines.size == 1 and Log.lines[0].starts_with("reach: stops.csv: ")
+  expect Log.lines[0].contains("line 7")
+}

@@ -1,6 +1,9 @@
 // Saving and opening by the keys. storage.tests has what happens when the disk fails.
 import unix { FakeProcess }
-import ./desks { Desk, disk_with_sample, down, quits, right, screen_after, stops_after }
+import ./desks {
+  Desk, disk_with_sample, down, quits, rewrite, right, sample_after, sample_bridge, screen_after,
+  stops_after,
+}
 import ./town { Town }
 import ./towns { east_foot, east_rim, hilltop, ravine_town, stops_at, west_foot, west_rim }
 
@@ -47,4 +50,15 @@ test "a proposal opens with another line's stop, unless that has closed" {
   town = Town { ..ravine_town(), stops: stops_at([hilltop]) }
   _ = stops_after("/east_rim\rasa\r", town)
   expect stops_after("o\r", town) == [hilltop, east_rim] and stops_after("o\r") == [west_rim]
+}
+
+test "a saved crossing's length is ignored, but has to be a number or blank" {
+  _ = sample_after("{sample_bridge}sx\r")
+  rewrite("proposals/x/crossings", "135.00", "999")
+  expect sample_after("o\r").contains("Gain +665")
+  rewrite("proposals/x/crossings", "footbridge,999", "footbridge,")
+  expect sample_after("o\r").contains("Gain +665")
+  rewrite("proposals/x/crossings", "footbridge,", "footbridge,140 m")
+  expect sample_after("o\r")
+    .contains(each("Can't open: crossings.csv: length: must be a number, on line 2", "Gain 0"))
 }

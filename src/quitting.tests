@@ -41,6 +41,20 @@ test "q asks about work that was put aside, even if the proposal on the map is s
   expect desk.session.has_quit()
 }
 
+test "q asks about the proposal on the map first, and then about earlier work" {
+  var desk = sample_desk()
+  expect desk.press("{sample_bridge}r/K8\raq").contains("This proposal isn't saved")
+  expect desk.press("sx\r").contains("Saved in proposals/x") and not desk.session.has_quit()
+  expect desk.press("q").contains("Earlier work isn't saved")
+  expect desk.press("{escape}uu").contains("Gain +665")
+}
+
+test "q asks if just the stops' order differs from today's" {
+  var desk = sample_desk()
+  expect desk.press("/F4\rxa").contains(each("Added Mercado.", "5 Mercado 760", "Gain 0", "Lose 0"))
+  expect desk.press("q").contains("This proposal isn't saved") and not desk.session.has_quit()
+}
+
 test "q doesn't ask about work that was erased, undone or saved" {
   var desk = sample_desk()
   desk.press(

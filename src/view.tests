@@ -1,6 +1,8 @@
 // The screen as a whole, and the keys that don't change the proposal.
 import unix { FakeProcess }
-import ./desks { Desk, disk_with_sample, down, escape, right, screen_after }
+import ./desks {
+  Desk, disk_with_sample, down, escape, right, sample_desk, screen_after, shift_right,
+}
 
 with Fs, Disk, FileInfo, FileControl = disk_with_sample(), Process = FakeProcess.new()
 
@@ -29,6 +31,14 @@ test "f switches both today and the proposal to the step-free view, and back" {
 test "the limit changes by a minute, and stops at one" {
   expect screen_after("]".repeat(12)).contains("Today 147 100%")
   expect screen_after("[".repeat(9)).contains(each(", 1 min", "Today 100"))
+}
+
+test "Shift and an arrow leap eight corners, and stop at the map's edge" {
+  var desk = sample_desk()
+  desk.press("/A1\r{shift_right}")
+  expect desk.corner() == "I1"
+  desk.press(shift_right)
+  expect desk.corner() == "L1"
 }
 
 test "a search moves the cursor, and its letters aren't taken as commands" {
