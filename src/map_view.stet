@@ -1,4 +1,11 @@
-// Draws the map. What's drawn later covers what was drawn before, so what matters most comes last.
+// Draws the map. Where several things fall in one cell, the first of these wins it:
+// 1. Text: the cursor, then the stops' numbers, the candidates' marks and the caption.
+// 2. Symbols: homes, then the crossing that's being drawn, the way home, the proposal's crossings,
+//    and stairs and footbridges on the cursor's walk and then elsewhere.
+// 3. The dots of streets, which take the walk's color if it's among them.
+// 4. A ravine.
+// The route's shade lies behind all but text. The one exception is the × of stairs that can't be
+// used, which stays off the cursor's walk (see `Scene.pen`).
 import extra/tui { Color, Frame, Style }
 import ./app { App }
 import ./camera { Camera }
@@ -17,11 +24,7 @@ pub fn draw(edit frame: Frame, app: App) {
   rows_above_scale = max(frame.rows - 1, 0)
   camera = Camera.new(app.bounds, frame.columns, rows_above_scale, app.zoom, focus)
   scene = Scene { app, camera }
-  var sketch = Sketch.new(frame.columns, frame.rows), walk = Sketch.new(frame.columns, frame.rows)
-
-  // The walk's cells are reserved first, since a × would hide its dots in either order.
-  scene.draw_walk(edit walk)
-  sketch.reserve(walk)
+  var sketch = Sketch.new(frame.columns, frame.rows)
   scene.draw_route(edit sketch)
   scene.draw_ravines(edit sketch)
   for way in app.town.ways { scene.draw_way(edit sketch, way) }
@@ -59,21 +62,18 @@ fn Scene.draw_ravines(self, edit sketch: Sketch) {
   }
 }
 
-fn Scene.pen(self, kind: Kind, color: Color) -> Pen {
+// How a connection between these corners looks, or none if it isn't drawn.
+fn Scene.pen(self, kind: Kind, ends: (Size, Size), color: Color, is_draft: Bool = false) -> Pen? {
   match kind {
     :street => :dots(color)
     :footbridge => :symbol('#', color)
-    :stairs if @app.survey.mode is :step_free => :symbol(left_out_symbol, palette.gray)
-    :stairs => :symbol('≡', color)
-  }
-}
+    :stairs if @app.survey.mode is :with_stairs => :symbol('≡', color)
 
-// Stairs that can't be used mustn't hide the walk, or a usable way between the same corners.
-fn Scene.draw_stretch(self, edit sketch: Sketch, way: Way, from: Dot, to: Dot, color: Color) {
-  if way.kind is not :stairs or @app.survey.mode is not :step_free {
-    sketch.line(from, to, @pen(way.kind, color))
-  } else if not @app.survey.trips.to_bus.network.has_link(way.from, way.to) {
-    sketch.line(from, to, :yielding(left_out_symbol, palette.gray))
+    // In the step-free view, stairs are crossed out. Once they're finished, that mustn't hide a
+    // usable way between the same corners, or the cursor's walk.
+    :stairs if is_draft => :symbol(left_out_symbol, palette.gray)
+    :stairs if @app.survey.trips.to_bus.network.has_link(ends.0, ends.1) => none
+    :stairs => :overlay(left_out_symbol, palette.gray)
   }
 }
 
@@ -81,20 +81,23 @@ fn Scene.draw_stretch(self, edit sketch: Sketch, way: Way, from: Dot, to: Dot, c
 fn Scene.draw_way(self, edit sketch: Sketch, way: Way) {
   middle = @dot(way.from).halfway_to(@dot(way.to))
   for end in [way.from, way.to] {
-    @draw_stretch(edit sketch, way, @dot(end), middle, @color(end))
+    pen = @pen(way.kind, (way.from, way.to), @color(end)) else continue
+    sketch.line(@dot(end), middle, pen)
   }
 }
 
 // The walk from the cursor to its stop.
 fn Scene.draw_walk(self, edit sketch: Sketch) {
   for step in @app.survey.trips.to_bus.path(@app.cursor) {
-    sketch.line(@dot(step.from), @dot(step.to), @pen(step.kind, palette.pink))
+    pen = @pen(step.kind, (step.from, step.to), palette.pink) else continue
+    sketch.line(@dot(step.from), @dot(step.to), pen, keeps_clear: true)
   }
 }
 
 fn Scene.draw_crossings(self, edit sketch: Sketch) {
   for way in @app.survey.plan.crossings {
-    @draw_stretch(edit sketch, way, @dot(way.from), @dot(way.to), palette.amber)
+    pen = @pen(way.kind, (way.from, way.to), palette.amber) else continue
+    sketch.line(@dot(way.from), @dot(way.to), pen)
   }
 }
 
@@ -109,9 +112,9 @@ fn Scene.draw_way_home(self, edit sketch: Sketch) {
 }
 
 fn Scene.draw_draft(self, edit sketch: Sketch) {
-  if @app.draft_crossing() is some(draft) {
-    sketch.line(@dot(draft.from), @dot(draft.to), @pen(draft.kind, palette.pink))
-  }
+  draft = @app.draft_crossing() else return
+  pen = @pen(draft.kind, (draft.from, draft.to), palette.pink, is_draft: true) else return
+  sketch.line(@dot(draft.from), @dot(draft.to), pen)
 }
 
 fn Scene.home_symbol(self, corner: Size) -> Char {

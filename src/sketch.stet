@@ -14,11 +14,13 @@ pub fn Dot.halfway_to(self, other: Dot) -> Dot {
   Dot { x: (@x + other.x) / 2, y: (@y + other.y) / 2 }
 }
 
-// A symbol hides its cell's dots, and dots hide a backdrop. A shade lies behind them all.
+// A symbol hides its cell's dots, and dots hide a backdrop. A shade lies behind them all. Of two
+// symbols, the later one shows. An overlay is a symbol too, except in a cell that's kept clear,
+// where it's as if it hadn't been drawn.
 pub type Pen =
   | dots(Color)
   | symbol(Char, Color)
-  | yielding(Char, Color)  // a symbol that's left out of reserved cells
+  | overlay(Char, Color)
   | backdrop(Char, Color)
   | shade(Color)
 
@@ -27,7 +29,18 @@ data Cell {
   symbol: Char? = none,
   backdrop: Char = ' ',
   style: Style = Style {},
-  is_reserved: Bool = false,
+  // This is apart from `symbol`, since the cell may yet be kept clear.
+  overlay: (Char, Color)? = none,
+  is_kept_clear: Bool = false,
+}
+
+fn Cell.shown(self) -> (Char, Style) {
+  if @overlay is some((symbol, color)) and not @is_kept_clear {
+    return (symbol, Style { ..@style, color })
+  }
+
+  braille = Char.of(blank_braille + @dots) else panic("all 256 patterns are characters")
+  (@symbol else if @dots == 0 { @backdrop } else { braille }, @style)
 }
 
 pub type Sketch { columns: Size, rows: Size, cells: List<Cell> }
@@ -36,47 +49,38 @@ pub fn Sketch.new(columns: Size, rows: Size) -> Sketch {
   Sketch { columns, rows, cells: List.filled(columns * rows, Cell {}) }
 }
 
-// Reserves the cells that the other sketch has drawn on.
-pub fn Sketch.reserve(edit self, other: Sketch) {
-  require other.columns == @columns, other.rows == @rows
-
-  for at, cell in other.cells {
-    if cell != Cell {} { @cells[at].is_reserved = true }
-  }
-}
-
-pub fn Sketch.plot(edit self, dot: Dot, pen: Pen) {
+pub fn Sketch.plot(edit self, dot: Dot, pen: Pen, keeps_clear: Bool = false) {
   (column, row) = dot.cell()
   if not (0 <= column < @columns and 0 <= row < @rows) { return }
   edit cell = @cells[row * @columns + column]
+  if keeps_clear { cell.is_kept_clear = true }
   match pen {
     :dots(color) => {
       cell.dots |= dot_bits[dot.y % 4][dot.x % 2]
       if cell.symbol is none { cell.style.color = color }
     }
-    :yielding(_, _) if cell.is_reserved => {}
-    :symbol(symbol, color) | :yielding(symbol, color) =>
-      (cell.symbol, cell.style.color) = (symbol, color)
+    :symbol(symbol, color) => (cell.symbol, cell.style.color, cell.overlay) = (symbol, color, none)
+    :overlay(symbol, color) => cell.overlay = (symbol, color)
     :backdrop(symbol, color) => (cell.backdrop, cell.style.color) = (symbol, color)
     :shade(color) => cell.style.background = color
   }
 }
 
 // Pens that fill a cell move a cell at a time, or their lines would be two cells thick.
-pub fn Sketch.line(edit self, from: Dot, to: Dot, pen: Pen) {
+pub fn Sketch.line(edit self, from: Dot, to: Dot, pen: Pen, keeps_clear: Bool = false) {
   if pen is :dots(_) {
     follow(
       (from.x, from.y),
       (to.x, to.y),
       (2 * @columns, 4 * @rows),
-      (x, y) => @plot(Dot { x, y }, pen),
+      (x, y) => @plot(Dot { x, y }, pen, keeps_clear),
     )
   } else {
     follow(
       from.cell(),
       to.cell(),
       (@columns, @rows),
-      (x, y) => @plot(Dot { x: 2 * x, y: 4 * y }, pen),
+      (x, y) => @plot(Dot { x: 2 * x, y: 4 * y }, pen, keeps_clear),
     )
   }
 }
@@ -102,8 +106,7 @@ fn fraction_of(amount: Int, part: Int, whole: Int) -> Int {
 
 pub fn Sketch.paint(self, edit frame: Frame) {
   for at, cell in @cells {
-    braille = Char.of(blank_braille + cell.dots) else panic("all 256 patterns are characters")
-    symbol = cell.symbol else if cell.dots == 0 { cell.backdrop } else { braille }
-    frame.put(at % @columns, at / @columns, "{symbol}", cell.style)
+    (symbol, style) = cell.shown()
+    frame.put(at % @columns, at / @columns, "{symbol}", style)
   }
 }
