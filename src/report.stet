@@ -5,7 +5,7 @@ import extra/tui { Run }
 import ./plan { Plan }
 import ./reach { Minutes }
 import ./survey { Survey }
-import ./town { Stop, Town }
+import ./town { Home, Stop, Town }
 import ./trips { Counting }
 import ./walks { Walk }
 import ./wording
@@ -154,9 +154,34 @@ pub fn Report.summary(self) -> Text {
   text
 }
 
-fn walk_cells(walk: Walk?, stops: [Stop]) -> List<Text> {
-  found = walk else return ["", ""]
-  [stops[found.stop].name, "{wording.seconds(found)}"]
+// The sheet's columns, in order. Each one's name is its heading.
+type Column =
+  | view
+  | block
+  | corner
+  | residents
+  | stop_today
+  | seconds_today
+  | stop_proposed
+  | seconds_proposed
+  | change
+  | stop_corner_today
+  | stop_corner_proposed
+  | home_seconds_today
+  | home_stop_corner_today
+  | home_seconds_proposed
+  | home_stop_corner_proposed
+  | change_both_ways
+
+// These three are blank where there's no walk.
+fn seconds(walk: Walk?) -> Text {
+  found = walk else return ""
+  "{wording.seconds(found)}"
+}
+
+fn stop_name(walk: Walk?, stops: [Stop]) -> Text {
+  found = walk else return ""
+  stops[found.stop].name
 }
 
 // Names can repeat, but only one stop on a corner gets any residents.
@@ -165,42 +190,40 @@ fn Report.stop_corner(self, walk: Walk?, stops: [Stop]) -> Text {
   @town.corners[stops[found.stop].corner].id
 }
 
-fn Report.way_home_cells(self, walk: Walk?, stops: [Stop]) -> List<Text> {
-  found = walk else return ["", ""]
-  ["{wording.seconds(found)}", @stop_corner(found, stops)]
-}
-
-fn Report.both_ways_cells(self, view: Survey, corner: Size) -> List<Text> {
-  @way_home_cells(view.trips_today.way_home(corner), @town.stops)
-    + @way_home_cells(view.trips.way_home(corner), @plan.stops)
-    + [view.change_at(corner).name]
+// `view` is a position in `Views`.
+fn Report.home_row(self, view: Size, home: Home) -> List<Text> {
+  corner = home.corner
+  to_bus = @to_bus[view]
+  both_ways = @both_ways[view]
+  (today, proposed) = (to_bus.trips_today.to_bus.from[corner], to_bus.trips.to_bus.from[corner])
+  back_today = both_ways.trips_today.way_home(corner)
+  back_proposed = both_ways.trips.way_home(corner)
+  Column.all.map(column => match column {
+    :view => "{to_bus.mode.name}"
+    :block => home.block
+    :corner => @town.corners[corner].id
+    :residents => "{home.residents}"
+    :stop_today => stop_name(today, @town.stops)
+    :seconds_today => seconds(today)
+    :stop_proposed => stop_name(proposed, @plan.stops)
+    :seconds_proposed => seconds(proposed)
+    :change => to_bus.change_at(corner).name
+    :stop_corner_today => @stop_corner(today, @town.stops)
+    :stop_corner_proposed => @stop_corner(proposed, @plan.stops)
+    :home_seconds_today => seconds(back_today)
+    :home_stop_corner_today => @stop_corner(back_today, @town.stops)
+    :home_seconds_proposed => seconds(back_proposed)
+    :home_stop_corner_proposed => @stop_corner(back_proposed, @plan.stops)
+    :change_both_ways => both_ways.change_at(corner).name
+  })
 }
 
 // A row for each corner of each block, in each view.
 pub fn Report.homes_sheet(self) -> Text {
   var sheet = csv.Writer.for_people(',')
-  headings = """
-    view block corner residents stop_today seconds_today stop_proposed seconds_proposed change
-    stop_corner_today stop_corner_proposed
-    home_seconds_today home_stop_corner_today home_seconds_proposed home_stop_corner_proposed
-    change_both_ways
-    """
-  sheet.write_row(headings.words().map(heading => "{heading}"))
-  for number, view in @to_bus {
-    for home in @town.homes {
-      corner = home.corner
-      who: List<Text> = [view.mode.name, home.block, @town.corners[corner].id, "{home.residents}"]
-      today = walk_cells(view.trips_today.to_bus.from[corner], @town.stops)
-      proposed = walk_cells(view.trips.to_bus.from[corner], @plan.stops)
-      stop_corners = [
-        @stop_corner(view.trips_today.to_bus.from[corner], @town.stops),
-        @stop_corner(view.trips.to_bus.from[corner], @plan.stops),
-      ]
-      both_ways = @both_ways_cells(@both_ways[number], corner)
-      sheet.write_row(
-        who + today + proposed + [view.change_at(corner).name] + stop_corners + both_ways
-      )
-    }
+  sheet.write_row(Column.all.map(column => "{column.name}"))
+  for view in 0..@to_bus.size {
+    for home in @town.homes { sheet.write_row(@home_row(view, home)) }
   }
 
   // Without this mark, Excel garbles accents.
