@@ -91,58 +91,39 @@ fn indented_lines(text: Str, columns: Int) -> List<Text> {
   lines
 }
 
-fn Report.stop_rows(
-  self,
-  views: Views,
-  title: Str,
-  stops: [Stop],
-  count: fn(Survey, Size) -> Int,
-) -> List<List<Text>> {
-  var rows: List<List<Text>> = [[], heading(views, title)]
+type Side = today | proposal
+type Flow = boarding | getting_off
+
+// The summary's lists of stops, in order.
+table StopList     | title: Str                  | side: Side | counting: Counting | flow: Flow {
+  today            | "Today's stops"             | :today     | :to_the_bus        | :boarding
+  proposed         | "Proposed stops"            | :proposal  | :to_the_bus        | :boarding
+  board_today      | "Board at today's stops"    | :today     | :both_ways         | :boarding
+  get_off_today    | "Get off at today's stops"  | :today     | :both_ways         | :getting_off
+  board_proposed   | "Board at proposed stops"   | :proposal  | :both_ways         | :boarding
+  get_off_proposed | "Get off at proposed stops" | :proposal  | :both_ways         | :getting_off
+}
+
+fn StopList.count(self, view: Survey, stop: Size) -> Int {
+  tally = if @side is :today { view.tally_today } else { view.tally }
+  if @flow is :boarding { tally.at_stop[stop] } else { tally.off_at_stop[stop] }
+}
+
+fn Report.stop_rows(self, list: StopList) -> List<List<Text>> {
+  views = if list.counting is :to_the_bus { @to_bus } else { @both_ways }
+  stops = if list.side is :today { @town.stops } else { @plan.stops }
+  var rows: List<List<Text>> = [[], heading(views, list.title)]
   for number, stop in stops {
-    for at, line in indented_lines("{stop.name} ({@town.corners[stop.corner].id})", name_width) {
-      rows.push(
-        if at == 0 { row(views, line, view => count(view, number).with_commas()) } else { [line] }
-      )
-    }
+    lines = indented_lines("{stop.name} ({@town.corners[stop.corner].id})", name_width)
+    rows.push(row(views, lines[0], view => list.count(view, number).with_commas()))
+    for line in lines[1..] { rows.push([line]) }
   }
 
   rows
 }
 
 pub fn Report.summary(self) -> Text {
-  rows = @total_rows()
-    + @stop_rows(
-      @to_bus,
-      "Today's stops",
-      @town.stops,
-      (view, stop) => view.tally_today.at_stop[stop],
-    )
-    + @stop_rows(@to_bus, "Proposed stops", @plan.stops, (view, stop) => view.tally.at_stop[stop])
-    + @stop_rows(
-      @both_ways,
-      "Board at today's stops",
-      @town.stops,
-      (view, stop) => view.tally_today.at_stop[stop],
-    )
-    + @stop_rows(
-      @both_ways,
-      "Get off at today's stops",
-      @town.stops,
-      (view, stop) => view.tally_today.off_at_stop[stop],
-    )
-    + @stop_rows(
-      @both_ways,
-      "Board at proposed stops",
-      @plan.stops,
-      (view, stop) => view.tally.at_stop[stop],
-    )
-    + @stop_rows(
-      @both_ways,
-      "Get off at proposed stops",
-      @plan.stops,
-      (view, stop) => view.tally.off_at_stop[stop],
-    )
+  rows = @total_rows() + StopList.all.flat_map(list => @stop_rows(list))
   var text = unicode.format_table(rows, [:left, :right, :right])
   if not @plan.crossings.is_empty() { text.add("\nProposed crossings\n") }
   for way in @plan.crossings {
