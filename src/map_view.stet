@@ -122,14 +122,16 @@ fn Scene.home_symbol(self, corner: Size) -> Char {
   palette.change_symbol(@app.survey.change_at(corner))
 }
 
-// A candidate's mark hides its corner's home, unless that's too far home. Then they're side by
-// side.
-fn Scene.is_beside_candidate(self, corner: Size) -> Bool {
-  @app.survey.is_marked_too_far_home(corner)
+// A home is drawn at its corner, where a candidate's mark hides it. But one that's too far home
+// moves a cell to the right of that mark.
+fn Scene.home_dot(self, corner: Size) -> Dot {
+  is_beside_candidate = @app.survey.is_marked_too_far_home(corner)
     and @app.survey.plan.candidates.any(candidate => candidate.corner == corner)
+  if is_beside_candidate { @dot(corner).in_next_cell() } else { @dot(corner) }
 }
 
-// Where many homes share a cell, a later symbol covers an earlier one, so a loss is never hidden.
+// Where homes share a cell, a later symbol covers an earlier one, so no other home hides a loss. A
+// candidate's mark or a stop's number still can.
 const home_symbols = [
   palette.change_symbol(:stays_out),
   palette.too_far_home_symbol,
@@ -143,9 +145,7 @@ fn Scene.draw_homes(self, edit sketch: Sketch) {
   for symbol in home_symbols {
     for at, home in @app.town.homes {
       if symbols[at] != symbol or home.residents == 0 { continue }
-      var dot = @dot(home.corner)
-      if @is_beside_candidate(home.corner) { dot.x += 2 }
-      sketch.plot(dot, :symbol(symbol, @color(home.corner)))
+      sketch.plot(@home_dot(home.corner), :symbol(symbol, @color(home.corner)))
     }
   }
 }
@@ -167,13 +167,18 @@ fn Scene.span(self, corner: Size, width: Int) -> Span {
   Span { column, row, width }
 }
 
+// The cells from a corner to its home.
+fn Scene.home_span(self, corner: Size) -> Span {
+  (first, last) = (@dot(corner).cell().0, @home_dot(corner).cell().0)
+  @span(corner, last - first + 1)
+}
+
 fn stop_label(number: Size) -> Text { "{number + 1}" }
 
 // The cells between the cursor's brackets. A long number moves in from the edge, which would cut
 // it.
 fn Scene.cursor_span(self, columns: Size) -> Span {
-  number = @app.survey.plan.stop_at(@app.cursor)
-    else return @span(@app.cursor, if @is_beside_candidate(@app.cursor) { 2 } else { 1 })
+  number = @app.survey.plan.stop_at(@app.cursor) else return @home_span(@app.cursor)
   span = @span(@app.cursor, stop_label(number).size)
   Span { ..span, column: min(span.column, columns - 1 - span.width) }
 }

@@ -89,6 +89,10 @@ test "a candidate doesn't hide a home that's too far home" {
   expect sample_after("w").contains("◇◐")
 }
 
+test "a candidate's mark hides a home that loses the bus" {
+  expect sample_after("/J1\rx/F1\rx/H1\r").contains(each("[◇]", "62 people loses the bus"))
+}
+
 // ## Colors
 
 test "v goes round the map's colorings, each with its legend" {

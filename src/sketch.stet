@@ -10,6 +10,8 @@ pub data Dot { x: Int, y: Int }
 
 pub fn Dot.cell(self) -> (Int, Int) { (@x.floor_div(2), @y.floor_div(4)) }
 
+pub fn Dot.in_next_cell(self) -> Dot { Dot { ..self, x: @x + 2 } }
+
 pub fn Dot.halfway_to(self, other: Dot) -> Dot {
   Dot { x: (@x + other.x) / 2, y: (@y + other.y) / 2 }
 }
