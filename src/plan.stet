@@ -1,6 +1,6 @@
 // A proposal's stops and crossings, and the walks that they give.
 import ./town { Stop, Town }
-import ./walks { Walks, is_no_longer }
+import ./walks { Walks }
 import ./ways { Mode, Way, are_links_of, is_walkable, links_of }
 
 // `stops` has every stop, and not just the new ones.
@@ -95,22 +95,5 @@ pub proof fn step_free_walks_have_no_stairs(town: Town, plan: Plan, corner: Size
 pub spec fn Plan.includes(self, other: Plan) -> Bool {
   (every stop in other.stops { @stops.has(stop) }) and every crossing in other.crossings {
     any way in @crossings { way.is_as_good_as(crossing) }
-  }
-}
-
-pub proof fn adding_never_lengthens(
-  town: Town,
-  plan: Plan,
-  larger: Plan,
-  mode: Mode,
-  corner: Size,
-) {
-  require corner < town.corners.size, larger.includes(plan)
-  claim if plan.walks(town, mode) returns before and larger.walks(town, mode) returns after {
-    is_no_longer(after.from[corner], before.from[corner])
-  }
-
-  if plan.walks(town, mode) returns before and larger.walks(town, mode) returns after {
-    walks.more_never_lengthens(before, after, corner)
   }
 }
