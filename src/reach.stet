@@ -35,14 +35,14 @@ pub fn tally(homes: [Home], trips: Trips, limit: Minutes) -> Tally {
   claim result.is_of(homes, trips, limit)
 
   var counts = Tally { at_stop: List.filled(trips.to_bus.stops.size, 0) }
-  if trips.home is not none { counts.off_at_stop = counts.at_stop }
+  if trips.homeward is not none { counts.off_at_stop = counts.at_stop }
   for at, home in homes {
     invariant counts.is_of(homes[..at], trips, limit)
 
     match trips.to_bus.from[home.corner] {
       some(walk) if is_within(trips.slower(home.corner), limit) => {
         counts.at_stop[walk.stop] += home.residents
-        if trips.way_home(home.corner) is some(back) {
+        if trips.walk_home(home.corner) is some(back) {
           counts.off_at_stop[back.stop] += home.residents
         }
       }

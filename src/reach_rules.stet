@@ -11,14 +11,14 @@ spec fn is_in_reach(walk: Walk?, limit: Minutes) -> Bool {
 
 // Each walk that's counted is within the limit. This doesn't ask which of them is slower.
 pub spec fn is_served(corner: Size, trips: Trips, limit: Minutes) -> Bool {
-  is_in_reach(trips.walk_to_bus(corner), limit)
-    and (trips.counting() is :to_the_bus or is_in_reach(trips.walk_home(corner), limit))
+  is_in_reach(trips.spec_walk_to_bus(corner), limit)
+    and (trips.counting() is :to_the_bus or is_in_reach(trips.spec_walk_home(corner), limit))
 }
 
 pub spec fn is_too_far_home(corner: Size, trips: Trips, limit: Minutes) -> Bool {
   trips.counting() is :both_ways
-    and is_in_reach(trips.walk_to_bus(corner), limit)
-    and not is_in_reach(trips.walk_home(corner), limit)
+    and is_in_reach(trips.spec_walk_to_bus(corner), limit)
+    and not is_in_reach(trips.spec_walk_home(corner), limit)
 }
 
 pub spec fn residents_within(homes: [Home], trips: Trips, limit: Minutes) -> Int {
@@ -28,7 +28,7 @@ pub spec fn residents_within(homes: [Home], trips: Trips, limit: Minutes) -> Int
 spec fn residents_at(stop: Int, homes: [Home], trips: Trips, limit: Minutes) -> Int {
   residents_where(homes, home => {
     is_served(home.corner, trips, limit)
-      and trips.walk_to_bus(home.corner) is some(walk)
+      and trips.spec_walk_to_bus(home.corner) is some(walk)
       and walk.stop == stop
   })
 }
@@ -36,14 +36,14 @@ spec fn residents_at(stop: Int, homes: [Home], trips: Trips, limit: Minutes) -> 
 spec fn residents_off_at(stop: Int, homes: [Home], trips: Trips, limit: Minutes) -> Int {
   residents_where(homes, home => {
     is_served(home.corner, trips, limit)
-      and trips.walk_home(home.corner) is some(walk)
+      and trips.spec_walk_home(home.corner) is some(walk)
       and walk.stop == stop
   })
 }
 
 spec fn residents_too_far(homes: [Home], trips: Trips, limit: Minutes) -> Int {
   residents_where(homes, home => {
-    trips.walk_to_bus(home.corner) is some(walk) and walk.ms > limit * 60_000
+    trips.spec_walk_to_bus(home.corner) is some(walk) and walk.ms > limit * 60_000
   })
 }
 
@@ -52,7 +52,7 @@ spec fn residents_too_far_home(homes: [Home], trips: Trips, limit: Minutes) -> I
 }
 
 spec fn residents_cut_off(homes: [Home], trips: Trips) -> Int {
-  residents_where(homes, home => trips.walk_to_bus(home.corner) is none)
+  residents_where(homes, home => trips.spec_walk_to_bus(home.corner) is none)
 }
 
 // Each resident is counted once: at the stop where their walk to the bus ends, as too far one way
@@ -88,7 +88,7 @@ spec fn residents_only_within(homes: [Home], first: Trips, second: Trips, limit:
 // Those who have a time by the first, and a longer one or none by the second.
 pub spec fn residents_quicker(homes: [Home], first: Trips, second: Trips) -> Int {
   residents_where(homes, home => {
-    not is_no_longer(second.timed_walk(home.corner), first.timed_walk(home.corner))
+    not is_no_longer(second.spec_slower(home.corner), first.spec_slower(home.corner))
   })
 }
 
@@ -128,8 +128,8 @@ pub proof fn compares_alike(
   claim counts.is_of(homes, before, other, limit)
 
   prove every corner in 0..after.to_bus.from.size {
-    other.walk_to_bus(corner)?.ms == after.walk_to_bus(corner)?.ms
-      and other.walk_home(corner)?.ms == after.walk_home(corner)?.ms
+    other.spec_walk_to_bus(corner)?.ms == after.spec_walk_to_bus(corner)?.ms
+      and other.spec_walk_home(corner)?.ms == after.spec_walk_home(corner)?.ms
   } by {
     trips.more_never_lengthens(after, other, corner)
     trips.more_never_lengthens(other, after, corner)

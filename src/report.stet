@@ -177,8 +177,8 @@ fn Report.home_row(self, view: Size, home: Home) -> List<Text> {
   to_bus = @to_bus[view]
   both_ways = @both_ways[view]
   (today, proposed) = (to_bus.trips_today.to_bus.from[corner], to_bus.trips.to_bus.from[corner])
-  back_today = both_ways.trips_today.way_home(corner)
-  back_proposed = both_ways.trips.way_home(corner)
+  back_today = both_ways.trips_today.walk_home(corner)
+  back_proposed = both_ways.trips.walk_home(corner)
   Column.all.map(column => match column {
     :view => "{to_bus.mode.name}"
     :block => home.block

@@ -60,7 +60,7 @@ fn walk_line(when: Str, walk: Walk?, stops: [Stop]) {
 
 fn trip_lines(when: Str, trips: Trips, cursor: Size, stops: [Stop]) {
   walk_line(when, trips.to_bus.from[cursor], stops)
-  if trips.home is some(home) { walk_line("  home", home.from[cursor], stops) }
+  if trips.homeward is not none { walk_line("  home", trips.walk_home(cursor), stops) }
 }
 
 fn corner(app: App) {

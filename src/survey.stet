@@ -66,7 +66,7 @@ fn Survey.counted(
 }
 
 pub fn Survey.change_at(self, corner: Size) -> Change {
-  claim result.is_between(@trips_today.timed_walk(corner), @trips.timed_walk(corner), @limit)
+  claim result.is_between(@trips_today.spec_slower(corner), @trips.spec_slower(corner), @limit)
 
   reach.change(@trips_today.slower(corner), @trips.slower(corner), @limit)
 }
@@ -77,7 +77,7 @@ pub fn Survey.is_marked_too_far_home(self, corner: Size) -> Bool {
     == (reach.is_too_far_home(corner, @trips, @limit)
       and not reach.is_served(corner, @trips_today, @limit))
 
-  @trips.home is not none
+  @trips.homeward is not none
     and reach.is_within(@trips.to_bus.from[corner], @limit)
     and @change_at(corner) is :stays_out
 }

@@ -56,9 +56,9 @@ proof fn times_agree(town: Town, survey: Survey, found: Trips) {
   require survey.is_of(town), survey.plan.gives(found.to_bus, town, survey.mode)
   require found.counting() is :both_ways
   claim every corner in 0..town.corners.size {
-    survey.trips.walk_to_bus(corner)?.ms == found.walk_to_bus(corner)?.ms
+    survey.trips.spec_walk_to_bus(corner)?.ms == found.spec_walk_to_bus(corner)?.ms
       and (survey.counting is :to_the_bus
-        or survey.trips.walk_home(corner)?.ms == found.walk_home(corner)?.ms)
+        or survey.trips.spec_walk_home(corner)?.ms == found.spec_walk_home(corner)?.ms)
   } by {
     walks.more_never_lengthens(survey.trips.to_bus, found.to_bus, corner)
     walks.more_never_lengthens(found.to_bus, survey.trips.to_bus, corner)

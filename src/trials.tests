@@ -62,7 +62,7 @@ fn expect_walks(survey: Survey, model: Model) {
   for corner, walk in survey.trips.to_bus.from {
     expect walk.map(found => (found.ms, found.stop)) == quickest.get(corner)
     if model.counting is :both_ways {
-      way_home = survey.trips.way_home(corner)
+      way_home = survey.trips.walk_home(corner)
       expect way_home.map(found => (found.ms, found.stop)) == quickest_home.get(corner)
     }
 
@@ -81,8 +81,8 @@ fn expect_no_longer(before: Survey, after: Survey) {
   }
 
   for corner in 0..before.trips.to_bus.from.size {
-    was = before.trips.way_home(corner) else continue
-    expect after.trips.way_home(corner) is some(now) and now.ms <= was.ms
+    was = before.trips.walk_home(corner) else continue
+    expect after.trips.walk_home(corner) is some(now) and now.ms <= was.ms
   }
 }
 

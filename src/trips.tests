@@ -40,7 +40,7 @@ test "each way home matches the model, and an added stop doesn't lengthen it" (
   after = before.with_stop(added)
   plan = Plan.today(town).with_stop(Stop { name: "", corner: added })
   expected = Model { town, plan, mode, limit: 5 }.walks_home()
-  (some(was), some(now)) = (before.home, after.home) else panic("both ways are counted")
+  (some(was), some(now)) = (before.homeward, after.homeward) else panic("both ways are counted")
   for corner in 0..small_size {
     expect now.from[corner].map(walk => (walk.ms, walk.stop)) == expected.get(corner)
     expect after.path_home(corner).sum(step => step.ms) == (now.from[corner]?.ms else 0)
