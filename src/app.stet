@@ -99,18 +99,31 @@ pub fn App.new(take town: Town) -> App {
   }
 }
 
-fn App.measure(edit self, plan: Plan, mode: Mode, limit: Minutes, counting: Counting) {
-  proved require plan.has_bus_at_every_stop(@town.value)
-  claim @survey.plan == plan, @survey.mode == mode, @survey.limit == limit
-  claim @survey.counting == counting
-  claim if plan.includes(old @survey.plan)
-      and mode == old @survey.mode
-      and counting == old @survey.counting {
+// All that a survey is worked out from, besides the town.
+data Inputs { plan: Plan, mode: Mode, limit: Minutes, counting: Counting }
+
+fn App.inputs(self) -> Inputs {
+  Inputs {
+    plan: @survey.plan,
+    mode: @survey.mode,
+    limit: @survey.limit,
+    counting: @survey.counting,
+  }
+}
+
+fn App.measure(edit self, inputs: Inputs) {
+  proved require inputs.plan.has_bus_at_every_stop(@town.value)
+  claim @survey.plan == inputs.plan, @survey.mode == inputs.mode
+  claim @survey.limit == inputs.limit, @survey.counting == inputs.counting
+  claim if inputs.plan.includes(old @survey.plan)
+      and inputs.mode == old @survey.mode
+      and inputs.counting == old @survey.counting {
     @survey.is_no_worse_than(old @survey.value)
   } by {
     survey.adding_never_lengthens(@town.value, old @survey.value, @survey.value)
   }
 
+  Inputs { plan, mode, limit, counting } = inputs
   @survey = Frozen.of(Survey.new(@town.value, plan, mode, limit, counting))
 }
 
@@ -118,14 +131,14 @@ pub fn App.toggle_step_free(edit self) {
   claim @survey.mode != old @survey.mode, @survey.plan == old @survey.plan
 
   mode: Mode = if @survey.mode is :step_free { :with_stairs } else { :step_free }
-  @measure(copy @survey.plan, mode, @survey.limit, @survey.counting)
+  @measure(Inputs { ..@inputs(), mode })
 }
 
 pub fn App.toggle_counting(edit self) {
   claim @survey.counting != old @survey.counting, @survey.plan == old @survey.plan
 
   counting: Counting = if @survey.counting is :both_ways { :to_the_bus } else { :both_ways }
-  @measure(copy @survey.plan, @survey.mode, @survey.limit, counting)
+  @measure(Inputs { ..@inputs(), counting })
 }
 
 pub fn App.change_limit(edit self, minutes: Int) {
@@ -133,7 +146,7 @@ pub fn App.change_limit(edit self, minutes: Int) {
   claim @survey.plan == old @survey.plan
 
   limit = Minutes.of(@survey.limit + minutes) else return
-  @measure(copy @survey.plan, @survey.mode, limit, @survey.counting)
+  @measure(Inputs { ..@inputs(), limit })
 }
 
 pub fn App.next_layer(edit self) { @layer = Layer.all[(Int(@layer) + 1) % Layer.all.size] }

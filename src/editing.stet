@@ -10,13 +10,13 @@ fn App.adopt(edit self, plan: Plan, take notice: Text, puts_aside: Bool = false)
   claim if plan.includes(old @survey.plan) { @survey.is_no_worse_than(old @survey.value) }
 
   @earlier.push(Earlier { plan: Frozen.of(@survey.plan), is_put_aside: puts_aside })
-  @measure(plan, @survey.mode, @survey.limit, @survey.counting)
+  @measure(Inputs { ..@inputs(), plan })
   @say(notice)
 }
 
 pub fn App.undo(edit self) {
   step = @earlier.pop() else return @say("There's nothing to undo.")
-  @measure(step.plan.value, @survey.mode, @survey.limit, @survey.counting)
+  @measure(Inputs { ..@inputs(), plan: step.plan.value })
   @say("Undone.")
 }
 
