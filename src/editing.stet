@@ -127,6 +127,36 @@ pub fn App.draft_crossing(self) -> Way? {
   Way.straight(@town.corners, start, @cursor, kind)
 }
 
+type Refusal = one_end | already_drawn | lengthens_a_walk(Mode)
+
+// Why the draft can't be added. `replaced` has the proposal's crossings between the same corners.
+fn App.refusal(self, draft: Way, replaced: [Way]) -> Refusal? {
+  if draft.from == draft.to { return :one_end }
+  if replaced.any(way => way.kind == draft.kind) { return :already_drawn }
+  if replaced.all(way => draft.is_as_good_as(way)) { return none }
+
+  // Stairs in place of a footbridge can lengthen a walk, even in the view that isn't shown.
+  plan = @survey.plan.with_crossing(draft)
+  for mode in Mode.all {
+    if survey.lengthens_a_walk(@town.value, @survey.plan, plan, mode) {
+      return :lengthens_a_walk(mode)
+    }
+  }
+
+  none
+}
+
+fn Refusal.message(self, replaced: [Way]) -> Text {
+  match self {
+    :one_end => "Move to the other end first."
+    :already_drawn => "That crossing is already drawn."
+    :lengthens_a_walk(mode) => {
+      walk = if mode is :step_free { "step-free walk" } else { "walk" }
+      "That would lengthen a {walk}. To draw it anyway, erase the {wording.kinds(replaced)} first."
+    }
+  }
+}
+
 pub fn App.finish_crossing(edit self) {
   // Nothing is added but what was drawn, so new stairs can't pass for a footbridge.
   claim every way in @survey.plan.crossings {
@@ -173,26 +203,14 @@ pub fn App.finish_crossing(edit self) {
   claim @survey.tally_today == old @survey.tally_today
 
   draft = @draft_crossing() else return
-  if draft.from == draft.to { return @say("Move to the other end first.") }
-  @drawing = none
   replaced = @survey.plan.crossings.filter(way => way.joins(draft.from, draft.to))
-  if replaced.any(way => way.kind == draft.kind) { return @say("That crossing is already drawn.") }
+  refusal = @refusal(draft, replaced)
 
-  plan = @survey.plan.with_crossing(draft)
-  old_kinds = wording.kinds(replaced)
-
-  // Stairs in place of a footbridge can lengthen a walk, even in the view that isn't shown.
-  if not replaced.all(way => draft.is_as_good_as(way)) {
-    for mode in Mode.all {
-      if survey.lengthens_a_walk(@town.value, @survey.plan, plan, mode) {
-        walk = if mode is :step_free { "step-free walk" } else { "walk" }
-        return @say("That would lengthen a {walk}. To draw it anyway, erase the {old_kinds} first.")
-      }
-    }
-  }
-
-  verb = if replaced.is_empty() { "Added" } else { "Replaced {old_kinds} with" }
-  @adopt(plan, "{verb} {wording.crossing(@town.corners, draft)}.")
+  // A crossing that has just one end so far can still be finished.
+  if refusal is not some(:one_end) { @drawing = none }
+  if refusal is some(reason) { return @say(reason.message(replaced)) }
+  verb = if replaced.is_empty() { "Added" } else { "Replaced {wording.kinds(replaced)} with" }
+  @adopt(@survey.plan.with_crossing(draft), "{verb} {wording.crossing(@town.corners, draft)}.")
 }
 
 // If several crossings end at the cursor, this erases the newest.
