@@ -1,10 +1,10 @@
 // The state of the interface, and what the planner can do to it. It knows nothing about the screen.
-part editing
+part editing, editing_rules
 
 import unicode
 import ./camera { Bounds, Zoom }
 import ./cursor { Heading }
-import ./plan { Plan, have_same_ends }
+import ./plan { Plan }
 import ./reach { Minutes }
 import ./report { Report }
 import ./suggest { Suggestion }

@@ -8,6 +8,8 @@ fn App.adopt(edit self, plan: Plan, take notice: Text, puts_aside: Bool = false)
   proved require plan.has_bus_at_every_stop(@town.value)
   claim @survey.plan == plan
   claim if plan.includes(old @survey.plan) { @survey.is_no_worse_than(old @survey.value) }
+  claim identical(@survey.trips_today, old @survey.trips_today)
+  claim @survey.tally_today == old @survey.tally_today
 
   @earlier.push(Earlier { plan: Frozen.of(@survey.plan), is_put_aside: puts_aside })
   @measure(Inputs { ..@inputs(), plan })
@@ -68,10 +70,6 @@ fn App.stop_here(self) -> Stop {
 
 pub fn App.add_stop(edit self) { @place_stop(@stop_here()) }
 
-spec fn App.has_room_for(self, stop: Stop) -> Bool {
-  @town.route.has(stop.corner) and every other in @survey.plan.stops { other.corner != stop.corner }
-}
-
 fn App.place_stop(edit self, stop: Stop) {
   claim if (old self).has_room_for(stop) {
     @survey.plan.stops == old @survey.plan.stops + [stop]
@@ -129,18 +127,23 @@ pub fn App.draft_crossing(self) -> Way? {
 
 type Refusal = one_end | already_drawn | lengthens_a_walk(Mode)
 
-// Why the draft can't be added. `replaced` has the proposal's crossings between the same corners.
-fn App.refusal(self, draft: Way, replaced: [Way]) -> Refusal? {
+// Why the draft can't be added to the plan, or none if it can.
+fn refusal_of(draft: Way, town: Town, plan: Plan) -> Refusal? {
+  claim if result is none {
+    spares_every_walk(town, plan, plan.with_crossing(draft))
+  } else {
+    may_be_refused(draft, town, plan)
+  }
+
   if draft.from == draft.to { return :one_end }
+  replaced = plan.replaced_by(draft)
   if replaced.any(way => way.kind == draft.kind) { return :already_drawn }
-  if replaced.all(way => draft.is_as_good_as(way)) { return none }
 
   // Stairs in place of a footbridge can lengthen a walk, even in the view that isn't shown.
-  plan = @survey.plan.with_crossing(draft)
+  redrawn = plan.with_crossing(draft)
+  if replaced.all(way => draft.is_as_good_as(way)) { return none }
   for mode in Mode.all {
-    if survey.lengthens_a_walk(@town.value, @survey.plan, plan, mode) {
-      return :lengthens_a_walk(mode)
-    }
+    if survey.lengthens_a_walk(town, plan, redrawn, mode) { return :lengthens_a_walk(mode) }
   }
 
   none
@@ -158,53 +161,21 @@ fn Refusal.message(self, replaced: [Way]) -> Text {
 }
 
 pub fn App.finish_crossing(edit self) {
-  // Nothing is added but what was drawn, so new stairs can't pass for a footbridge.
-  claim every way in @survey.plan.crossings {
-    (old @survey.plan.crossings).has(way)
-      or (old @drawing == (way.from, way.kind) and way.to == old @cursor)
-  }
-
-  // It's one edit, or it leaves the proposal as it was, with nothing new to undo.
+  claim @adds_only_what_was_drawn(old self)
   claim if @earlier == old @earlier {
-    @survey.plan == old @survey.plan
+    @rightly_refuses_draft(old self)
   } else {
-    (old self).draft_crossing() is some(drawn)
-      and @survey.plan.draws(drawn, old @survey.plan)
-      and @earlier
-        == old @earlier + [Earlier { plan: Frozen.of(old @survey.plan), is_put_aside: false }]
+    @adds_draft(old self)
   }
 
-  // A crossing that isn't there yet is refused only for the sake of a walk.
-  claim if @earlier == old @earlier and (old self).draft_crossing() is some(drawn) {
-    drawn.from == drawn.to
-      or (any way in @survey.plan.crossings {
-        have_same_ends(way, drawn) and way.kind == drawn.kind
-      })
-      or survey.lengthens_a_walk(
-        @town.value,
-        @survey.plan,
-        @survey.plan.with_crossing(drawn),
-        :with_stairs,
-      )
-      or survey.lengthens_a_walk(
-        @town.value,
-        @survey.plan,
-        @survey.plan.with_crossing(drawn),
-        :step_free,
-      )
-  }
-
-  // App's claim on walks speaks only of the view and the counting that are on.
-  claim @survey.plan.includes(old @survey.plan)
-    or not (survey.lengthens_a_walk(@town.value, old @survey.plan, @survey.plan, :with_stairs)
-      or survey.lengthens_a_walk(@town.value, old @survey.plan, @survey.plan, :step_free))
-
+  // App's own claim on walks speaks only of the view and the counting that are on.
+  claim spares_every_walk(@town.value, old @survey.plan, @survey.plan)
   claim identical(@survey.trips_today, old @survey.trips_today)
   claim @survey.tally_today == old @survey.tally_today
 
   draft = @draft_crossing() else return
-  replaced = @survey.plan.crossings.filter(way => way.joins(draft.from, draft.to))
-  refusal = @refusal(draft, replaced)
+  replaced = @survey.plan.replaced_by(draft)
+  refusal = refusal_of(draft, @town.value, @survey.plan)
 
   // A crossing that has just one end so far can still be finished.
   if refusal is not some(:one_end) { @drawing = none }
@@ -232,10 +203,6 @@ pub fn App.toggle_candidate(edit self) {
   if not @town.route.has(@cursor) { return @say("The bus doesn't pass this corner.") }
   plan.candidates.push(@stop_here())
   @adopt(plan, "Marked as a candidate.")
-}
-
-spec fn App.suggested(self) -> [Suggestion] {
-  if @dialog is some(:suggestions(listed)) { listed } else { [] }
 }
 
 pub fn App.suggest(edit self) {

@@ -26,6 +26,13 @@ pub fn Plan.with_stop(self, stop: Stop) -> Plan {
   Plan { ..self, stops: @stops + [stop] }
 }
 
+pub fn Plan.replaced_by(self, crossing: Way) -> List<Way> {
+  claim every way in @crossings { result.has(way) == have_same_ends(way, crossing) }
+  claim every way in result { @crossings.has(way) }
+
+  @crossings.filter(way => way.joins(crossing.from, crossing.to))
+}
+
 // The crossing takes the place of any between the same corners, and is listed last.
 pub fn Plan.with_crossing(self, crossing: Way) -> Plan {
   claim result.crossings.has(crossing), result.draws(crossing, self)
