@@ -2,6 +2,7 @@
 import csv
 import unicode
 import ./town { Stop, Town, homes_of_block }
+import ./trimmed_csv
 import ./ways { Corner, Kind, Point, Way }
 import ./wording
 
@@ -22,41 +23,18 @@ data StopRow is csv.Csv { name: Text?, corner: Text }
 
 fn invalid(message: Str) -> Invalid { Invalid { message } }
 
-// Passes the next row on to `tidied`, with each cell changed by `tidy`. Returns false at the end.
-fn relay_row(edit rows: csv.Reader, edit tidied: csv.LineReader, tidy: fn(Str) -> Text) -> Bool {
-  if not (rows.next() catch e { fail invalid("{e}") }) { return false }
-  var row = ""
-  csv.add_exact_row(edit row, rows.row.map(cell => tidy(cell)), ',', line_ending: :lf)
-  for line in row.trim_suffix("\n").split('\n') {
-    if tidied.add_line("{line}\n") is :invalid(kind) {
-      fail invalid("{csv.ParseError { line: rows.line, kind }}")
-    }
-  }
-
-  true
-}
-
 // Passes each row to `handle`, and adds the row's line to whatever that finds wrong.
 fn each_row<T: csv.Csv + Owned>(text: Str, handle: fn(T) fails Invalid) fails Invalid {
   options = csv.RecordOptions { allow_missing: ["name", "length"] }
-
-  // The library only trims plain spaces and tabs, so the cells are trimmed before it decodes them.
-  var rows = csv.reader(text, ','), reader = csv.named_line_reader(',')
-  reader.max_row_bytes = Size.largest()
-  _ = relay_row(edit rows, edit reader, name => unicode.trim(name).lower_ascii())
+  var rows = trimmed_csv.Reader.new(text) catch e { fail invalid("{e}") }
   for column in csv.column_names<T>() {
-    if not reader.names.has(column) and not options.allow_missing.has(column) {
+    if not rows.has_column(column) and not options.allow_missing.has(column) {
       fail invalid("line 1: no column is named {column}")
     }
   }
 
-  while relay_row(edit rows, edit reader, cell => unicode.trim(cell)) {
-    if reader.row.all(cell => cell.is_blank()) { continue }
-    row = reader.decode<T>(options) catch e {
-      fail invalid("{csv.RecordError { ..e, line: rows.line }}")
-    }
-
-    handle(row) catch e { fail invalid("line {rows.line}: {e.message}") }
+  while (rows.next<T>(options) catch e { fail invalid("{e}") }) is some(row) {
+    handle(row) catch e { fail invalid("line {rows.line()}: {e.message}") }
   }
 }
 

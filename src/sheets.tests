@@ -268,6 +268,11 @@ test "a line break around a quoted cell is dropped too, and still counts as a li
   expect town.street_names[0] == ["El\r\n\nPirul"]
 }
 
+test "a row may be longer than the csv library's usual limit of 1 MiB" {
+  run_as_written()  // Damaging a sheet has its own test, on a small one.
+  expect with_streets("from,to,kind,outline\na,b,street,{"0".repeat(1 << 20)}").ways.size == 1
+}
+
 test "a corner's id can't hold a space of any kind, since no block could name it" {
   expect corner_problem("a\u{a0}b,0,0,0") == "line 2: a corner's id has to be one word"
 }
