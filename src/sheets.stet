@@ -91,28 +91,29 @@ pub fn read_corners(text: Str) -> Town {
   town
 }
 
-fn way_of(town: Town, row: WayRow) -> Way {
+fn ends_of(town: Town, row: WayRow) -> (Size, Size) {
   (from, to) = (corner_number(town, row.from), corner_number(town, row.to))
   if from == to { fail invalid("both ends are at corner {row.from}") }
-  straight = Way.straight(town.corners, from, to, row.kind)
+  (from, to)
+}
+
+// The length that's given, or else the straight line, which is 0 if one end is above the other.
+fn length_of(row: WayRow, start: Corner, end: Corner) -> Int {
+  straight = start.at.distance_to(end.at)
   metres = row.length else return straight
   length = centimetres("length", metres, max_length_metres)
 
   // Rounding and the map's projection can make a true length a little short of the straight line.
-  if length < 1 or length < straight.length * 95 / 100 - 1_00 {
+  if length < 1 or length < straight * 95 / 100 - 1_00 {
     fail invalid("{metres} metres is too short to get from {row.from} to {row.to}")
   }
 
-  Way { ..straight, length }
+  length
 }
 
 // A GIS may write -9999 or 0 for an elevation that it lacks, which shows as an impossible slope.
-fn check_rise(town: Town, way: Way, has_given_length: Bool) {
-  (start, end) = (town.corners[way.from], town.corners[way.to])
-
-  // A straight way is a centimetre long even if its ends are one above the other.
-  length = if start.at == end.at and not has_given_length { 0 } else { way.length }
-  if way.rise.abs() > length + max_extra_rise_metres * 100 {
+fn check_rise(start: Corner, end: Corner, length: Int) {
+  if (end.elevation - start.elevation).abs() > length + max_extra_rise_metres * 100 {
     fail invalid(
       "{wording.elevation(start)} and {wording.elevation(end)} differ in elevation by more than"
         + " the length between them plus {max_extra_rise_metres} metres"
@@ -122,11 +123,12 @@ fn check_rise(town: Town, way: Way, has_given_length: Bool) {
 
 pub fn add_streets(edit town: Town, text: Str) {
   each_row<WayRow>(text, row => {
-    way = way_of(town, row)
-    check_rise(town, way, has_given_length: row.length is not none)
-    town.ways.push(way)
+    (from, to) = ends_of(town, row)
+    length = length_of(row, town.corners[from], town.corners[to])
+    check_rise(town.corners[from], town.corners[to], length)
+    town.ways.push(Way.new(town.corners, from, to, row.kind, length))
     if row.name is some(name) {
-      for end in [way.from, way.to] { town.street_names[end].push_unique(name) }
+      for end in [from, to] { town.street_names[end].push_unique(name) }
     }
   })
 }
@@ -190,7 +192,11 @@ pub fn write_stops(town: Town, stops: [Stop]) -> Text {
 // A saved length is left out, since the map's corners may have been corrected since then.
 pub fn read_crossings(town: Town, text: Str) -> List<Way> {
   var crossings = List<Way>()
-  each_row<WayRow>(text, row => crossings.push(way_of(town, WayRow { ..row, length: none })))
+  each_row<WayRow>(text, row => {
+    (from, to) = ends_of(town, row)
+    crossings.push(Way.straight(town.corners, from, to, row.kind))
+  })
+
   crossings
 }
 

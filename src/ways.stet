@@ -10,6 +10,10 @@ pub type Rise = Int where -2_000_000 <= it <= 2_000_000
 pub data Point { x: Coordinate, y: Coordinate }
 pub data Corner { id: Text, at: Point, elevation: Elevation }
 
+pub fn Point.distance_to(self, other: Point) -> Int {
+  F64(other.x - @x).hypot(F64(other.y - @y)).round().to_int() else panic("coordinates are bounded")
+}
+
 // People walk at 4.5 km/h on the flat, and at half of that on stairs.
 pub table Kind | ms_per_cm: Int {
   street       | 8
@@ -35,12 +39,13 @@ fn Mode.allows(self, kind: Kind) -> Bool { self is :with_stairs or kind is not :
 pub data Way { from: Size, to: Size, kind: Kind, length: Length, rise: Rise }
 
 // A way whose ends are one above the other is a centimetre long, so that every way takes some time.
-pub fn Way.straight(corners: [Corner], from: Size, to: Size, kind: Kind) -> Way {
-  (start, end) = (corners[from].at, corners[to].at)
-  distance = F64(end.x - start.x).hypot(F64(end.y - start.y)).round().to_int()
-    else panic("coordinates are bounded")
+pub fn Way.new(corners: [Corner], from: Size, to: Size, kind: Kind, length: Int) -> Way {
   rise = corners[to].elevation - corners[from].elevation
-  Way { from, to, kind, length: max(distance, 1), rise }
+  Way { from, to, kind, length: max(length, 1), rise }
+}
+
+pub fn Way.straight(corners: [Corner], from: Size, to: Size, kind: Kind) -> Way {
+  Way.new(corners, from, to, kind, corners[from].at.distance_to(corners[to].at))
 }
 
 pub fn Way.ends_at(self, corner: Size) -> Bool { @from == corner or @to == corner }
