@@ -1,8 +1,8 @@
 // Saving and opening by the keys. storage.tests has what happens when the disk fails.
 import unix { FakeProcess }
 import ./desks {
-  Desk, disk_with_sample, down, quits, rewrite, right, sample_after, sample_bridge, screen_after,
-  stops_after,
+  Desk, disk_with_sample, down, quits, rewrite, right, sample_after, sample_bridge, saved,
+  screen_after, stops_after,
 }
 import ./town { Town }
 import ./towns { east_foot, east_rim, hilltop, ravine_town, stops_at, west_foot, west_rim }
@@ -12,6 +12,17 @@ with Fs, Disk, FileInfo, FileControl = disk_with_sample(), Process = FakeProcess
 test "a proposal is saved with its comparison" {
   expect screen_after("b{right}\rs Puente Peñón \r").contains("Saved in proposals/Puente Peñón,")
   expect Fs.files["map/proposals/Puente Peñón/comparison.txt"].contains("+40")
+}
+
+test "the example in README.md saves the comparison that it shows" {
+  _ = sample_after("\tb{right}\rg\rspuente\r")
+  expect saved("puente", "comparison.txt").starts_with("""
+    Residents within 5 min, to the bus    With stairs   Step-free
+      Today                                4,178  54%  3,982  51%
+      Proposal                             5,268  68%  5,072  65%
+      Gain the bus                             +1,090      +1,090
+      Lose the bus                                  0           0
+    """)
 }
 
 test "a name that's taken can be corrected" {
