@@ -4,8 +4,8 @@
 //    and stairs and footbridges on the cursor's walk and then elsewhere.
 // 3. The dots of streets, which take the walk's color if it's among them.
 // 4. A ravine.
-// The route's shade lies behind all but text. The one exception is the × of stairs that can't be
-// used, which stays off the cursor's walk (see `Scene.pen`).
+// The one exception is the × of stairs that can't be used, which stays off the cursor's walk (see
+// `Scene.pen`). The route's shade lies behind all but text.
 import extra/tui { Color, Frame, Style }
 import ./app { App }
 import ./camera { Camera }
